@@ -2,8 +2,160 @@
 
 pub module
 
-import ./bad_blocks
+import ./bad_blocks { Table }
 
 pub type Reason = bad_blocks.Reason
 pub type Cause = bad_blocks.Cause
 pub type BadBlock = bad_blocks.BadBlock
+
+// Tells one chip from every other, as ONFI's unique ID does. A part number won't do.
+pub type Serial = Text where it.size > 0
+
+pub data Geometry {
+  blocks: Size,
+  pages_per_block: Size,
+  data_size: Size,          // The bytes in a page's data area.
+  spare_size: Size,         // The bytes in a page's spare area.
+  marker_offset: Size = 0,  // Where the marker is in the spare area of a block's first page.
+} where pages_per_block > 0 and marker_offset < spare_size
+
+pub data ChipInfo { serial: Serial, geometry: Geometry }
+
+// The driver couldn't carry out a command. That says nothing about the block, so it retires none.
+pub data ChipFault { reason: Text }
+
+// A driver for a real or a simulated chip.
+pub port Chip {
+  identify() -> ChipInfo fails ChipFault
+  read_data(block: Size, page: Size) -> List<u8> fails ChipFault
+  read_spare(block: Size, page: Size) -> List<u8> fails ChipFault
+}
+
+// What the package turned down.
+pub type Refusal = no_such_block(Size) | left_out_of_order(Size)
+
+Refusal is Shown {
+  fn text(self) -> Text {
+    match self {
+      :no_such_block(block) => "the chip has no block {block}"
+      :left_out_of_order(block) => "the scan's order leaves out block {block}"
+    }
+  }
+}
+
+ChipFault is Shown {
+  fn text(self) -> Text { "the chip's driver failed: {@reason}" }
+}
+
+sealed Issued
+
+type Findings { chip: ChipInfo, bad: Table }
+
+// Shows that a chip was scanned, and holds its table of bad blocks. Only a scan makes one.
+pub type ScanRecord { findings: Issued<Findings> }
+  claim @table_size() == @chip().geometry.blocks
+
+fn ScanRecord.table_size(self) -> Size { reveal @findings.bad.blocks() }
+
+// The chip that was scanned.
+pub fn ScanRecord.chip(self) -> ChipInfo { reveal @findings.chip }
+
+// Returns why a block is bad, or none if it isn't in the table.
+pub fn ScanRecord.cause(self, block: Size) -> Cause? { reveal @findings.bad.cause(block) }
+
+// Lists the table, lowest block first.
+pub fn ScanRecord.bad_blocks(self) -> List<BadBlock> {
+  claim every entry in result { @cause(entry.block) == entry.cause }
+  claim every block: Size {
+    @cause(block) is none or result.any(entry => entry.block == block)
+  }
+
+  claim every i in 1..result.size { result[i - 1].block < result[i].block }
+
+  reveal @findings.bad.entries()
+}
+
+// Reads every block's marker, and returns the chip's record.
+pub fn scan() -> ScanRecord fails Refusal | ChipFault uses Chip.identify, Chip.read_spare {
+  claim if succeeds { is_what_was_read(result) }
+  claim never fails Refusal
+
+  chip = Chip.identify()
+  read_marks(chip, List.filled_by(chip.geometry.blocks, block => block))
+}
+
+// Scans the blocks in the given order, which has to name them all. A block that's named twice is
+// read twice, and is listed if either read shows a mark.
+pub fn scan_in_order(order: [Size]) -> ScanRecord fails Refusal | ChipFault
+    uses Chip.identify, Chip.read_spare {
+  claim if succeeds { is_what_was_read(result) }
+
+  chip = Chip.identify()
+  check_order(order, chip.geometry.blocks)
+  read_marks(chip, order)
+}
+
+// The record is for the chip that answered, every block's first page was read, and the table has
+// just the blocks whose marker wasn't all ones. The order of the reads doesn't come into it.
+spec fn is_what_was_read(record: ScanRecord) -> Bool {
+  chip = record.chip()
+  Chip.identify returned chip and lists_the_marks(record)
+}
+
+spec fn lists_the_marks(record: ScanRecord) -> Bool {
+  geometry = record.chip().geometry
+  every block in 0..geometry.blocks {
+    Chip.read_spare(block, 0) returned _
+      and record.cause(block)
+        == if was_read_as_marked(block, geometry) { :factory_mark } else { none }
+  }
+}
+
+spec fn was_read_as_marked(block: Int, geometry: Geometry) -> Bool {
+  any Chip.read_spare(read_block, page) returned spare {
+    read_block == block and page == 0 and spare.get(geometry.marker_offset) != 0xff
+  }
+}
+
+// A block that was left out would be taken for good, and lose its mark to the first erase.
+fn check_order(order: [Size], blocks: Size) {
+  claim succeeds == covers(order, blocks)
+
+  var is_named = List.filled(blocks, false)
+  for at, block in order {
+    invariant every each in 0..blocks { is_named[each] == order[..at].has(each) }
+
+    if block >= blocks { fail Refusal.no_such_block(block) }
+    is_named[block] = true
+  }
+
+  if is_named.find(false) is some(block) { fail Refusal.left_out_of_order(block) }
+}
+
+spec fn covers(order: [Size], blocks: Size) -> Bool {
+  every block in order { block < blocks } and every block in 0..blocks { order.has(block) }
+}
+
+fn read_marks(chip: ChipInfo, order: [Size]) -> ScanRecord {
+  proved require covers(order, chip.geometry.blocks)
+
+  claim if succeeds { result.chip() == chip and lists_the_marks(result) }
+
+  var bad = Table.new(chip.geometry.blocks)
+  for block in order {
+    if is_marked(block, chip.geometry) { bad.add(block, :factory_mark) }
+  }
+
+  ScanRecord { findings: Issued(Findings { chip, bad }) }
+}
+
+fn is_marked(block: Size, geometry: Geometry) -> Bool {
+  spare = Chip.read_spare(block, 0)
+
+  // In an answer of another size, there's no telling which byte is the marker.
+  if spare.size != geometry.spare_size {
+    fail ChipFault { reason: "a spare area had {spare.size} bytes, not {geometry.spare_size}" }
+  }
+
+  spare[geometry.marker_offset] != 0xff
+}

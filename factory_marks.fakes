@@ -1,0 +1,63 @@
+// A simulated chip, for the tests of this package and of the programs that use it.
+
+// A chip that's small enough to print.
+pub const small_geometry = Geometry { blocks: 16, pages_per_block: 4, data_size: 32, spare_size: 8 }
+
+// Only the areas that aren't blank are kept, by block and page, so a large chip costs little.
+pub type FakeChip {
+  pub readonly info: ChipInfo,
+  pub unreadable: Set<Size> = Set(),  // Reading one of these blocks fails with a ChipFault.
+  data_areas: Map<(Size, Size), List<u8>> = Map(),
+  spare_areas: Map<(Size, Size), List<u8>> = Map(),
+}
+
+// Returns a chip as it leaves the factory: blank, apart from a marker of 0 in each marked block.
+pub fn FakeChip.new(
+  serial: Serial,
+  marked: [Size] = [],
+  geometry: Geometry = small_geometry,
+) -> FakeChip {
+  var chip = FakeChip { info: ChipInfo { serial, geometry } }
+  for block in marked { chip.set_marker(block, 0) }
+  chip
+}
+
+// Sets a block's marker to any value. With 0xff, a mark fades and the block reads clean.
+pub fn FakeChip.set_marker(edit self, block: Size, marker: u8) {
+  @set_spare_byte(block, 0, @info.geometry.marker_offset, marker)
+}
+
+pub fn FakeChip.set_spare_byte(edit self, block: Size, page: Size, offset: Size, value: u8) {
+  @check_address(block, page)
+  @spare_areas.get_or_insert((block, page), blank(@info.geometry.spare_size))[offset] = value
+}
+
+pub FakeChip is Chip {
+  fn identify(self) -> ChipInfo { @info }
+
+  fn read_data(self, block: Size, page: Size) -> List<u8> {
+    @check_readable(block, page)
+    @data_areas.get((block, page)) else blank(@info.geometry.data_size)
+  }
+
+  fn read_spare(self, block: Size, page: Size) -> List<u8> {
+    @check_readable(block, page)
+    @spare_areas.get((block, page)) else blank(@info.geometry.spare_size)
+  }
+}
+
+fn FakeChip.check_readable(self, block: Size, page: Size) {
+  @check_address(block, page)
+  if @unreadable.has(block) { fail ChipFault { reason: "block {block} can't be read" } }
+}
+
+fn FakeChip.check_address(self, block: Size, page: Size) {
+  if block >= @info.geometry.blocks or page >= @info.geometry.pages_per_block {
+    panic("the fake chip has no page {page} in block {block}")
+  }
+}
+
+fn blank(size: Size) -> List<u8> { List.filled(size, u8(0xff)) }
+
+// A test that says `with factory_marks` gets a chip with no marks, or can provide its own.
+with Chip = replaceable(FakeChip.new("fake-chip"))
