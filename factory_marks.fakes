@@ -6,7 +6,11 @@ pub const small_geometry = Geometry { blocks: 16, pages_per_block: 4, data_size:
 // Only the areas that aren't blank are kept, by block and page, so a large chip costs little.
 pub type FakeChip {
   pub readonly info: ChipInfo,
-  pub unreadable: Set<Size> = Set(),  // Reading one of these blocks fails with a ChipFault.
+  pub is_connected: Bool = true,          // If it isn't, every command fails with a ChipFault.
+  pub is_write_protected: Bool = false,   // If it is, every write fails with a ChipFault.
+  pub unreadable: Set<Size> = Set(),      // Reading one of these blocks fails with a ChipFault.
+  pub failing_erases: Set<Size> = Set(),  // The chip reports that erasing one of these failed.
+  pub readonly erased: List<Size> = [],   // The block of each erase so far, even one that failed.
   data_areas: Map<(Size, Size), List<u8>> = Map(),
   spare_areas: Map<(Size, Size), List<u8>> = Map(),
 }
@@ -33,7 +37,10 @@ pub fn FakeChip.set_spare_byte(edit self, block: Size, page: Size, offset: Size,
 }
 
 pub FakeChip is Chip {
-  fn identify(self) -> ChipInfo { @info }
+  fn identify(self) -> ChipInfo {
+    @check_connected()
+    @info
+  }
 
   fn read_data(self, block: Size, page: Size) -> List<u8> {
     @check_readable(block, page)
@@ -44,9 +51,34 @@ pub FakeChip is Chip {
     @check_readable(block, page)
     @spare_areas.get((block, page)) else blank(@info.geometry.spare_size)
   }
+
+  // As on a real chip, this wipes a factory mark too.
+  fn erase(edit self, target: GoodBlock) -> Chip.erase {
+    @check_writable(target.block, 0)
+    @erased.push(target.block)
+    if @failing_erases.has(target.block) { return :failed }
+
+    for page in 0..@info.geometry.pages_per_block {
+      _ = @data_areas.swap_remove((target.block, page))
+      _ = @spare_areas.swap_remove((target.block, page))
+    }
+
+    :done
+  }
+}
+
+fn FakeChip.check_connected(self) {
+  if not @is_connected { fail ChipFault { reason: "the chip isn't connected" } }
+}
+
+fn FakeChip.check_writable(self, block: Size, page: Size) {
+  @check_connected()
+  @check_address(block, page)
+  if @is_write_protected { fail ChipFault { reason: "the chip is write-protected" } }
 }
 
 fn FakeChip.check_readable(self, block: Size, page: Size) {
+  @check_connected()
   @check_address(block, page)
   if @unreadable.has(block) { fail ChipFault { reason: "block {block} can't be read" } }
 }

@@ -24,23 +24,37 @@ pub data ChipInfo { serial: Serial, geometry: Geometry }
 // The driver couldn't carry out a command. That says nothing about the block, so it retires none.
 pub data ChipFault { reason: Text }
 
-// A driver for a real or a simulated chip.
+// A block that the chip's record doesn't list as bad. Only this module can make one, so no other
+// code can go around the record by calling the driver itself.
+pub check GoodBlock { pub block: Size }
+
+// A driver for a real or a simulated chip. `failed` is the chip's own report that the block is bad.
 pub port Chip {
   identify() -> ChipInfo fails ChipFault
   read_data(block: Size, page: Size) -> List<u8> fails ChipFault
   read_spare(block: Size, page: Size) -> List<u8> fails ChipFault
+  erase(target: GoodBlock) -> done | failed fails ChipFault
 }
 
-// What the package turned down.
-pub type Refusal = no_such_block(Size) | left_out_of_order(Size)
+// The package turned the call down, and the chip is as it was.
+pub type Refusal = wrong_chip | bad_block(BadBlock) | no_such_block(Size) | left_out_of_order(Size)
+
+// The chip couldn't erase this block, which is now in the table.
+pub data WentBad { block: Size, reason: Reason }
 
 Refusal is Shown {
   fn text(self) -> Text {
     match self {
+      :wrong_chip => "the scan record is for another chip"
+      :bad_block(entry) => "block {entry.block} is bad ({entry.cause})"
       :no_such_block(block) => "the chip has no block {block}"
       :left_out_of_order(block) => "the scan's order leaves out block {block}"
     }
   }
+}
+
+WentBad is Shown {
+  fn text(self) -> Text { "block {@block} went bad ({@reason})" }
 }
 
 ChipFault is Shown {
@@ -54,6 +68,18 @@ type Findings { chip: ChipInfo, bad: Table }
 // Shows that a chip was scanned, and holds its table of bad blocks. Only a scan makes one.
 pub type ScanRecord { findings: Issued<Findings> }
   claim @table_size() == @chip().geometry.blocks
+  // However a call ends, the record is for the same chip, and no entry is lost or rewritten.
+  claim every method { @keeps_all_of(old self) }
+
+pub spec fn ScanRecord.keeps_all_of(self, earlier: ScanRecord) -> Bool {
+  @chip() == earlier.chip() and every block: Size {
+    earlier.cause(block) is none or @cause(block) == earlier.cause(block)
+  }
+}
+
+spec fn ScanRecord.differs_only_at(self, block: Size, earlier: ScanRecord) -> Bool {
+  every other: Size { other == block or @cause(other) == earlier.cause(other) }
+}
 
 fn ScanRecord.table_size(self) -> Size { reveal @findings.bad.blocks() }
 
@@ -89,6 +115,7 @@ pub fn scan() -> ScanRecord fails Refusal | ChipFault uses Chip.identify, Chip.r
 pub fn scan_in_order(order: [Size]) -> ScanRecord fails Refusal | ChipFault
     uses Chip.identify, Chip.read_spare {
   claim if succeeds { is_what_was_read(result) }
+  claim never uses Chip except [Chip.identify, Chip.read_spare]
 
   chip = Chip.identify()
   check_order(order, chip.geometry.blocks)
@@ -158,4 +185,42 @@ fn is_marked(block: Size, geometry: Geometry) -> Bool {
   }
 
   spare[geometry.marker_offset] != 0xff
+}
+
+// Erases a good block. If the chip reports a failure, the block is retired.
+pub fn ScanRecord.erase(edit self, block: Size) fails Refusal | WentBad | ChipFault
+    uses Chip.identify, Chip.erase {
+  claim before Chip.erase(target) { target.block == block and (old self).may_write(block) }
+  claim before Chip.erase(target) { (old self).cause(target.block) != :factory_mark }
+  claim if fails Refusal { Chip.erase never called and not (old self).may_write(block) }
+  claim succeeds == (Chip.erase returned :done)
+  claim if Chip.erase returned :failed { @cause(block) == :retired(:erase_failed) }
+  claim if succeeds { @cause(block) is none }
+  claim @differs_only_at(block, old self)
+
+  @check_block(block)
+  if Chip.erase(@good_block(block)) is :failed { @give_up_on(block, :erase_failed) }
+}
+
+// The chip that's connected is the one that was scanned, and the block is one of its good ones.
+spec fn ScanRecord.may_write(self, block: Size) -> Bool {
+  scanned = @chip()
+  last Chip.identify returned scanned and block < scanned.geometry.blocks and @cause(block) is none
+}
+
+// The chip is asked each time, since it may have been swapped since the last call.
+fn ScanRecord.check_block(self, block: Size) {
+  if Chip.identify() != @chip() { fail Refusal.wrong_chip }
+  if block >= @chip().geometry.blocks { fail Refusal.no_such_block(block) }
+}
+
+// The table decides, and not the marker, which may read clean by now.
+fn ScanRecord.good_block(self, block: Size) -> GoodBlock {
+  if @cause(block) is some(cause) { fail Refusal.bad_block(BadBlock { block, cause }) }
+  GoodBlock { block }
+}
+
+fn ScanRecord.give_up_on(edit self, block: Size, reason: Reason) {
+  reveal @findings.bad.add(block, :retired(reason))
+  fail WentBad { block, reason }
 }
