@@ -6,11 +6,12 @@ pub const small_geometry = Geometry { blocks: 16, pages_per_block: 4, data_size:
 // Only the areas that aren't blank are kept, by block and page, so a large chip costs little.
 pub type FakeChip {
   pub readonly info: ChipInfo,
-  pub is_connected: Bool = true,          // If it isn't, every command fails with a ChipFault.
-  pub is_write_protected: Bool = false,   // If it is, every write fails with a ChipFault.
-  pub unreadable: Set<Size> = Set(),      // Reading one of these blocks fails with a ChipFault.
-  pub failing_erases: Set<Size> = Set(),  // The chip reports that erasing one of these failed.
-  pub readonly erased: List<Size> = [],   // The block of each erase so far, even one that failed.
+  pub is_connected: Bool = true,            // If it isn't, every command fails with a ChipFault.
+  pub is_write_protected: Bool = false,     // If it is, every write fails with a ChipFault.
+  pub unreadable: Set<Size> = Set(),        // Reading one of these blocks fails with a ChipFault.
+  pub failing_erases: Set<Size> = Set(),    // The chip reports that erasing one of these failed.
+  pub failing_programs: Set<Size> = Set(),  // The same, for programming a page of one.
+  pub readonly erased: List<Size> = [],     // The block of each erase so far, even one that failed.
   data_areas: Map<(Size, Size), List<u8>> = Map(),
   spare_areas: Map<(Size, Size), List<u8>> = Map(),
 }
@@ -65,6 +66,16 @@ pub FakeChip is Chip {
 
     :done
   }
+
+  fn program(edit self, target: GoodBlock, page: Size, data: [u8], spare: [u8]) -> Chip.program {
+    @check_writable(target.block, page)
+    if @failing_programs.has(target.block) { return :failed }
+
+    address = (target.block, page)
+    clear_bits(edit @data_areas.get_or_insert(address, blank(@info.geometry.data_size)), data)
+    clear_bits(edit @spare_areas.get_or_insert(address, blank(@info.geometry.spare_size)), spare)
+    :done
+  }
 }
 
 fn FakeChip.check_connected(self) {
@@ -87,6 +98,11 @@ fn FakeChip.check_address(self, block: Size, page: Size) {
   if block >= @info.geometry.blocks or page >= @info.geometry.pages_per_block {
     panic("the fake chip has no page {page} in block {block}")
   }
+}
+
+// Programming only turns ones into zeros. It takes an erase to turn them back.
+fn clear_bits(edit area: List<u8>, bytes: [u8]) {
+  for at, byte in bytes { area[at] &= byte }
 }
 
 fn blank(size: Size) -> List<u8> { List.filled(size, u8(0xff)) }

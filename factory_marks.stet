@@ -34,12 +34,23 @@ pub port Chip {
   read_data(block: Size, page: Size) -> List<u8> fails ChipFault
   read_spare(block: Size, page: Size) -> List<u8> fails ChipFault
   erase(target: GoodBlock) -> done | failed fails ChipFault
+
+  // `data` and `spare` go at the start of their areas, and may be shorter than those.
+  program(target: GoodBlock, page: Size, data: [u8], spare: [u8]) -> done | failed fails ChipFault
 }
 
 // The package turned the call down, and the chip is as it was.
-pub type Refusal = wrong_chip | bad_block(BadBlock) | no_such_block(Size) | left_out_of_order(Size)
+pub type Refusal =
+  | wrong_chip
+  | bad_block(BadBlock)
+  | no_such_block(Size)
+  | no_such_page(Size)
+  | data_too_long
+  | spare_too_long
+  | overwrites_marker
+  | left_out_of_order(Size)
 
-// The chip couldn't erase this block, which is now in the table.
+// The chip couldn't erase or program this block, which is now in the table.
 pub data WentBad { block: Size, reason: Reason }
 
 Refusal is Shown {
@@ -48,6 +59,10 @@ Refusal is Shown {
       :wrong_chip => "the scan record is for another chip"
       :bad_block(entry) => "block {entry.block} is bad ({entry.cause})"
       :no_such_block(block) => "the chip has no block {block}"
+      :no_such_page(page) => "a block has no page {page}"
+      :data_too_long => "the data doesn't fit in a page"
+      :spare_too_long => "the spare bytes don't fit in a page's spare area"
+      :overwrites_marker => "the marker byte of a block's first page has to stay all ones"
       :left_out_of_order(block) => "the scan's order leaves out block {block}"
     }
   }
@@ -200,6 +215,53 @@ pub fn ScanRecord.erase(edit self, block: Size) fails Refusal | WentBad | ChipFa
 
   @check_block(block)
   if Chip.erase(@good_block(block)) is :failed { @give_up_on(block, :erase_failed) }
+}
+
+// Programs a page of a good block. If the chip reports a failure, the block is retired.
+pub fn ScanRecord.program(edit self, block: Size, page: Size, data: [u8], spare: [u8] = [])
+    fails Refusal | WentBad | ChipFault uses Chip.identify, Chip.program {
+  spec is_valid = suits_page((old self).chip().geometry, page, data, spare)
+
+  claim before Chip.program(target, _, _, _) {
+    target.block == block and (old self).may_write(block) and is_valid
+  }
+
+  claim before Chip.program(_, sent_page, sent_data, sent_spare) {
+    sent_page == page and sent_data == data and sent_spare == spare
+  }
+
+  claim if fails Refusal {
+    Chip.program never called and not ((old self).may_write(block) and is_valid)
+  }
+
+  claim succeeds == (Chip.program returned :done)
+  claim if Chip.program returned :failed { @cause(block) == :retired(:program_failed) }
+  claim if succeeds { @cause(block) is none }
+  claim @differs_only_at(block, old self)
+
+  @check_block(block)
+  target = @good_block(block)
+  check_page(@chip().geometry, page, data, spare)
+  if Chip.program(target, page, data, spare) is :failed { @give_up_on(block, :program_failed) }
+}
+
+// The bytes fit the page, and leave the block's marker all ones.
+spec fn suits_page(geometry: Geometry, page: Size, data: [u8], spare: [u8]) -> Bool {
+  page < geometry.pages_per_block
+    and data.size <= geometry.data_size
+    and spare.size <= geometry.spare_size
+    and (page > 0 or spare.size <= geometry.marker_offset or spare[geometry.marker_offset] == 0xff)
+}
+
+fn check_page(geometry: Geometry, page: Size, data: [u8], spare: [u8]) {
+  if page >= geometry.pages_per_block { fail Refusal.no_such_page(page) }
+  if data.size > geometry.data_size { fail Refusal.data_too_long }
+  if spare.size > geometry.spare_size { fail Refusal.spare_too_long }
+
+  // The next scan would take any other value for a factory mark.
+  if page == 0 and spare.get(geometry.marker_offset) is some(marker) and marker != 0xff {
+    fail Refusal.overwrites_marker
+  }
 }
 
 // The chip that's connected is the one that was scanned, and the block is one of its good ones.
