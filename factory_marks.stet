@@ -264,10 +264,28 @@ fn check_page(geometry: Geometry, page: Size, data: [u8], spare: [u8]) {
   }
 }
 
-// The chip that's connected is the one that was scanned, and the block is one of its good ones.
-spec fn ScanRecord.may_write(self, block: Size) -> Bool {
+// Takes a block out of use for good. One that's already in the table keeps its first cause.
+pub fn ScanRecord.retire(edit self, block: Size, reason: Reason) fails Refusal | ChipFault
+    uses Chip.identify {
+  claim succeeds == (old self).is_on_this_chip(block)
+  claim if succeeds {
+    @cause(block) == ((old self).cause(block) else :retired(reason))
+  }
+
+  claim @differs_only_at(block, old self)
+
+  @check_block(block)
+  reveal @findings.bad.add(block, :retired(reason))
+}
+
+// The chip that's connected is the one that was scanned, and it has this block.
+spec fn ScanRecord.is_on_this_chip(self, block: Size) -> Bool {
   scanned = @chip()
-  last Chip.identify returned scanned and block < scanned.geometry.blocks and @cause(block) is none
+  last Chip.identify returned scanned and block < scanned.geometry.blocks
+}
+
+spec fn ScanRecord.may_write(self, block: Size) -> Bool {
+  @is_on_this_chip(block) and @cause(block) is none
 }
 
 // The chip is asked each time, since it may have been swapped since the last call.

@@ -1,0 +1,30 @@
+import factory_marks { BadBlock, Chip, FakeChip, Reason, scan }
+import ./helpers { factory_bad }
+
+with factory_marks
+with Chip = FakeChip.new("a", [3])
+
+test "a retired block joins the factory's in the table, and isn't written again" (reason: Reason) {
+  var record = scan()
+  record.retire(1, reason)
+  entry = BadBlock { block: 1, cause: :retired(reason) }
+  expect record.bad_blocks() == [entry] + factory_bad([3])
+  expect record.erase(1) fails :bad_block(entry)
+  expect record.program(1, 0, "x") fails :bad_block(entry)
+  expect Chip.erase never called and Chip.program never called
+}
+
+test "retiring a listed block leaves it in the table, with its first cause" {
+  var record = scan()
+  record.retire(5, :read_failed)
+  record.retire(each(3, 5), :worn_out)
+  expect record.bad_blocks()
+    == factory_bad([3]) + [BadBlock { block: 5, cause: :retired(:read_failed) }]
+}
+
+test "only a block of the record's own chip is retired" {
+  var record = scan()
+  expect record.retire(16, :worn_out) fails :no_such_block(16)
+  with Chip = FakeChip.new("b") { expect record.retire(5, :worn_out) fails :wrong_chip }
+  expect record.bad_blocks() == factory_bad([3])
+}
