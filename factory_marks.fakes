@@ -1,4 +1,4 @@
-// A simulated chip, for the tests of this package and of the programs that use it.
+// A simulated chip and store, for the tests of this package and of the programs that use it.
 
 // A chip that's small enough to print.
 pub const small_geometry = Geometry { blocks: 16, pages_per_block: 4, data_size: 32, spare_size: 8 }
@@ -107,5 +107,26 @@ fn clear_bits(edit area: List<u8>, bytes: [u8]) {
 
 fn blank(size: Size) -> List<u8> { List.filled(size, u8(0xff)) }
 
-// A test that says `with factory_marks` gets a chip with no marks, or can provide its own.
-with Chip = replaceable(FakeChip.new("fake-chip"))
+// Keeps the tables in memory. To simulate a restart, drop the record and scan again.
+pub data FakeStore {
+  causes: Map<(Text, Size), Cause> = Map(),  // By serial and block.
+  is_readable: Bool = true,
+  is_writable: Bool = true,
+}
+
+pub FakeStore is Store {
+  fn get(self, serial: Str, block: Size) -> Cause? {
+    if not @is_readable { fail StoreFault { reason: "the store can't be read" } }
+    @causes.get((copy serial, block))
+  }
+
+  fn put(edit self, serial: Str, block: Size, cause: Cause) {
+    if not @is_writable { fail StoreFault { reason: "the store can't be written" } }
+    if @causes.has((copy serial, block)) { panic("block {block} is in the store already") }
+    @causes[(copy serial, block)] = cause
+  }
+}
+
+// A test that says `with factory_marks` gets an empty store and a chip with no marks. It can
+// provide its own in place of either.
+with Chip = replaceable(FakeChip.new("fake-chip")), Store = replaceable(FakeStore {})

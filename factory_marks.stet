@@ -39,6 +39,18 @@ pub port Chip {
   program(target: GoodBlock, page: Size, data: [u8], spare: [u8]) -> done | failed fails ChipFault
 }
 
+pub data StoreFault { reason: Text }
+
+// Keeps each chip's table from one scan to the next. Without it, the scan after a restart would
+// miss a mark that has faded, and every block that was retired.
+pub port Store {
+  // Returns what was put for this block. If the store can't tell, it has to fail and not say none.
+  get(serial: Str, block: Size) -> Cause? fails StoreFault
+
+  // Once this returns, the entry has to outlast a power cut. It's only called for a new entry.
+  put(serial: Str, block: Size, cause: Cause) fails StoreFault
+}
+
 // The package turned the call down, and the chip is as it was.
 pub type Refusal =
   | wrong_chip
@@ -74,6 +86,10 @@ WentBad is Shown {
 
 ChipFault is Shown {
   fn text(self) -> Text { "the chip's driver failed: {@reason}" }
+}
+
+StoreFault is Shown {
+  fn text(self) -> Text { "the bad-block store failed: {@reason}" }
 }
 
 sealed Issued
@@ -116,10 +132,12 @@ pub fn ScanRecord.bad_blocks(self) -> List<BadBlock> {
   reveal @findings.bad.entries()
 }
 
-// Reads every block's marker, and returns the chip's record.
-pub fn scan() -> ScanRecord fails Refusal | ChipFault uses Chip.identify, Chip.read_spare {
+// Reads every block's marker, and returns the chip's record once its marks are in the store. If the
+// chip was scanned before, the table also has all that was saved for it.
+pub fn scan() -> ScanRecord fails ChipFault | StoreFault
+    uses Chip.identify, Chip.read_spare, Store {
   claim if succeeds { is_what_was_read(result) }
-  claim never fails Refusal
+  claim never uses Chip except [Chip.identify, Chip.read_spare]
 
   chip = Chip.identify()
   read_marks(chip, List.filled_by(chip.geometry.blocks, block => block))
@@ -127,8 +145,8 @@ pub fn scan() -> ScanRecord fails Refusal | ChipFault uses Chip.identify, Chip.r
 
 // Scans the blocks in the given order, which has to name them all. A block that's named twice is
 // read twice, and is listed if either read shows a mark.
-pub fn scan_in_order(order: [Size]) -> ScanRecord fails Refusal | ChipFault
-    uses Chip.identify, Chip.read_spare {
+pub fn scan_in_order(order: [Size]) -> ScanRecord fails Refusal | ChipFault | StoreFault
+    uses Chip.identify, Chip.read_spare, Store {
   claim if succeeds { is_what_was_read(result) }
   claim never uses Chip except [Chip.identify, Chip.read_spare]
 
@@ -137,19 +155,27 @@ pub fn scan_in_order(order: [Size]) -> ScanRecord fails Refusal | ChipFault
   read_marks(chip, order)
 }
 
-// The record is for the chip that answered, every block's first page was read, and the table has
-// just the blocks whose marker wasn't all ones. The order of the reads doesn't come into it.
 spec fn is_what_was_read(record: ScanRecord) -> Bool {
   chip = record.chip()
   Chip.identify returned chip and lists_the_marks(record)
 }
 
+// Every block's marker was read. A saved block has its saved cause. Any other is listed just if its
+// marker wasn't all ones, and is then saved. The order of the reads doesn't come into it.
 spec fn lists_the_marks(record: ScanRecord) -> Bool {
-  geometry = record.chip().geometry
-  every block in 0..geometry.blocks {
-    Chip.read_spare(block, 0) returned _
-      and record.cause(block)
-        == if was_read_as_marked(block, geometry) { :factory_mark } else { none }
+  chip = record.chip()
+  every block in 0..chip.geometry.blocks {
+    cause = record.cause(block)
+    is_marked = was_read_as_marked(block, chip.geometry)
+    is_new = Store.get(chip.serial, block) returned none
+      and not Store.get(chip.serial, block) returned some(_)
+    is_clean = cause is none and is_new and not is_marked
+    is_new_mark = cause == :factory_mark
+      and is_new
+      and is_marked
+      and Store.put(chip.serial, block, :factory_mark) returned _
+    is_as_saved = cause is not none and Store.get(chip.serial, block) returned cause
+    Chip.read_spare(block, 0) returned _ and (is_clean or is_new_mark or is_as_saved)
   }
 }
 
@@ -184,8 +210,16 @@ fn read_marks(chip: ChipInfo, order: [Size]) -> ScanRecord {
   claim if succeeds { result.chip() == chip and lists_the_marks(result) }
 
   var bad = Table.new(chip.geometry.blocks)
+  for block in 0..chip.geometry.blocks {
+    if Store.get(chip.serial, block) is some(cause) { bad.add(block, cause) }
+  }
+
+  // Each mark is saved as it's found, so a scan that's cut short doesn't lose it.
   for block in order {
-    if is_marked(block, chip.geometry) { bad.add(block, :factory_mark) }
+    if is_marked(block, chip.geometry) and bad.cause(block) is none {
+      Store.put(chip.serial, block, :factory_mark)
+      bad.add(block, :factory_mark)
+    }
   }
 
   ScanRecord { findings: Issued(Findings { chip, bad }) }
@@ -203,23 +237,25 @@ fn is_marked(block: Size, geometry: Geometry) -> Bool {
 }
 
 // Erases a good block. If the chip reports a failure, the block is retired.
-pub fn ScanRecord.erase(edit self, block: Size) fails Refusal | WentBad | ChipFault
-    uses Chip.identify, Chip.erase {
+pub fn ScanRecord.erase(edit self, block: Size) fails Refusal | WentBad | ChipFault | StoreFault
+    uses Chip.identify, Chip.erase, Store {
   claim before Chip.erase(target) { target.block == block and (old self).may_write(block) }
   claim before Chip.erase(target) { (old self).cause(target.block) != :factory_mark }
-  claim if fails Refusal { Chip.erase never called and not (old self).may_write(block) }
+  claim if fails Refusal(_) { Chip.erase never called and not (old self).may_write(block) }
   claim succeeds == (Chip.erase returned :done)
+  claim if fails WentBad(_) { Chip.erase returned :failed and @is_saved(block) }
   claim if Chip.erase returned :failed { @cause(block) == :retired(:erase_failed) }
   claim if succeeds { @cause(block) is none }
   claim @differs_only_at(block, old self)
 
   @check_block(block)
+  @sync(block)
   if Chip.erase(@good_block(block)) is :failed { @give_up_on(block, :erase_failed) }
 }
 
 // Programs a page of a good block. If the chip reports a failure, the block is retired.
 pub fn ScanRecord.program(edit self, block: Size, page: Size, data: [u8], spare: [u8] = [])
-    fails Refusal | WentBad | ChipFault uses Chip.identify, Chip.program {
+    fails Refusal | WentBad | ChipFault | StoreFault uses Chip.identify, Chip.program, Store {
   spec is_valid = suits_page((old self).chip().geometry, page, data, spare)
 
   claim before Chip.program(target, _, _, _) {
@@ -230,16 +266,18 @@ pub fn ScanRecord.program(edit self, block: Size, page: Size, data: [u8], spare:
     sent_page == page and sent_data == data and sent_spare == spare
   }
 
-  claim if fails Refusal {
+  claim if fails Refusal(_) {
     Chip.program never called and not ((old self).may_write(block) and is_valid)
   }
 
   claim succeeds == (Chip.program returned :done)
+  claim if fails WentBad(_) { Chip.program returned :failed and @is_saved(block) }
   claim if Chip.program returned :failed { @cause(block) == :retired(:program_failed) }
   claim if succeeds { @cause(block) is none }
   claim @differs_only_at(block, old self)
 
   @check_block(block)
+  @sync(block)
   target = @good_block(block)
   check_page(@chip().geometry, page, data, spare)
   if Chip.program(target, page, data, spare) is :failed { @give_up_on(block, :program_failed) }
@@ -265,17 +303,16 @@ fn check_page(geometry: Geometry, page: Size, data: [u8], spare: [u8]) {
 }
 
 // Takes a block out of use for good. One that's already in the table keeps its first cause.
-pub fn ScanRecord.retire(edit self, block: Size, reason: Reason) fails Refusal | ChipFault
-    uses Chip.identify {
-  claim succeeds == (old self).is_on_this_chip(block)
-  claim if succeeds {
-    @cause(block) == ((old self).cause(block) else :retired(reason))
-  }
-
+pub fn ScanRecord.retire(edit self, block: Size, reason: Reason)
+    fails Refusal | ChipFault | StoreFault uses Chip.identify, Store {
+  claim if succeeds { (old self).is_on_this_chip(block) and @is_saved(block) }
+  claim if fails Refusal(_) { not (old self).is_on_this_chip(block) }
+  claim if succeeds and (old self).may_write(block) { @cause(block) == :retired(reason) }
   claim @differs_only_at(block, old self)
 
   @check_block(block)
-  reveal @findings.bad.add(block, :retired(reason))
+  @sync(block)
+  if @cause(block) is none { @add_retired(block, reason) }
 }
 
 // The chip that's connected is the one that was scanned, and it has this block.
@@ -284,14 +321,34 @@ spec fn ScanRecord.is_on_this_chip(self, block: Size) -> Bool {
   last Chip.identify returned scanned and block < scanned.geometry.blocks
 }
 
+// Neither this record nor the store lists the block.
 spec fn ScanRecord.may_write(self, block: Size) -> Bool {
-  @is_on_this_chip(block) and @cause(block) is none
+  @is_on_this_chip(block)
+    and @cause(block) is none
+    and last Store.get(@chip().serial, block) returned none
+}
+
+// The block is in the table, and the store has an entry for it.
+spec fn ScanRecord.is_saved(self, block: Size) -> Bool {
+  serial = @chip().serial
+  @cause(block) is some(cause)
+    and (Store.get(serial, block) returned some(_) or Store.put(serial, block, cause) returned _)
 }
 
 // The chip is asked each time, since it may have been swapped since the last call.
 fn ScanRecord.check_block(self, block: Size) {
   if Chip.identify() != @chip() { fail Refusal.wrong_chip }
   if block >= @chip().geometry.blocks { fail Refusal.no_such_block(block) }
+}
+
+// Brings the table and the store into line on one block. Another record of this chip may have added
+// it to the store, or this one may have failed to save it.
+fn ScanRecord.sync(edit self, block: Size) {
+  if Store.get(@chip().serial, block) is some(saved) {
+    reveal @findings.bad.add(block, saved)
+  } else if @cause(block) is some(unsaved) {
+    Store.put(@chip().serial, block, unsaved)
+  }
 }
 
 // The table decides, and not the marker, which may read clean by now.
@@ -301,6 +358,12 @@ fn ScanRecord.good_block(self, block: Size) -> GoodBlock {
 }
 
 fn ScanRecord.give_up_on(edit self, block: Size, reason: Reason) {
-  reveal @findings.bad.add(block, :retired(reason))
+  @add_retired(block, reason)
   fail WentBad { block, reason }
+}
+
+// The table comes first, so that this record refuses the block even if the store fails.
+fn ScanRecord.add_retired(edit self, block: Size, reason: Reason) {
+  reveal @findings.bad.add(block, :retired(reason))
+  Store.put(@chip().serial, block, :retired(reason))
 }

@@ -1,0 +1,87 @@
+import factory_marks { BadBlock, Chip, ChipFault, FakeChip, Store, StoreFault, scan }
+import ./helpers { factory_bad }
+
+with factory_marks
+with Chip = FakeChip.new("a", [3])
+
+const factory_entry = BadBlock { block: 3, cause: :factory_mark }
+const worn_entry = BadBlock { block: 5, cause: :retired(:worn_out) }
+
+test "scanning again after a mark has faded doesn't make its block erasable" {
+  _ = scan()
+  Chip.set_marker(3, 0xff)
+  var record = scan()
+  expect record.bad_blocks() == [factory_entry]
+  expect record.erase(3) fails :bad_block(factory_entry)
+  expect Chip.erased == []
+}
+
+test "a retired block keeps its cause after a restart, whatever its marker reads" {
+  var record = scan()
+  record.retire(5, :worn_out)
+  Chip.set_marker(5, each(0, 0xff))
+  expect scan().bad_blocks() == [factory_entry, worn_entry]
+}
+
+test "one store keeps several chips apart" {
+  _ = scan()
+  with Chip = FakeChip.new("b", [7]) { expect scan().bad_blocks() == factory_bad([7]) }
+  expect scan().bad_blocks() == [factory_entry]
+}
+
+test "an older record doesn't write to what a newer one found bad" {
+  var older = scan()
+  Chip.set_marker(8, 0)
+  var newer = scan()
+  newer.retire(5, :worn_out)
+  expect older.erase(8) fails :bad_block(BadBlock { block: 8, cause: :factory_mark })
+  expect older.program(5, 0, "x") fails :bad_block(worn_entry)
+  expect older.bad_blocks() == newer.bad_blocks()
+}
+
+test "there's no record until the marks are saved" {
+  if each(true, false) { Store.is_readable = false } else { Store.is_writable = false }
+  expect scan() fails StoreFault { .. }
+}
+
+test "a scan that's cut short keeps the marks that it saw" {
+  Chip.unreadable.add(9)
+  expect scan() fails ChipFault { .. }
+  Chip.unreadable.clear()
+  Chip.set_marker(3, 0xff)
+  expect scan().bad_blocks() == [factory_entry]
+}
+
+test "nothing is written while the store can't be read" {
+  var record = scan()
+  Store.is_readable = false
+  expect record.erase(4) fails StoreFault { .. }
+  expect record.program(4, 0, "x") fails StoreFault { .. }
+  expect Chip.erase never called and Chip.program never called
+}
+
+test "a block that couldn't be saved is refused, and is saved by the next call that names it" {
+  var record = scan()
+  entry = BadBlock { block: 5, cause: :retired(:erase_failed) }
+  Chip.failing_erases.add(5)
+  Store.is_writable = false
+  expect record.erase(5) fails StoreFault { .. }
+  expect record.bad_blocks() == [factory_entry, entry]
+
+  Store.is_writable = true
+  if each(true, false) {
+    expect record.erase(5) fails :bad_block(entry)
+  } else {
+    record.retire(5, :worn_out)
+  }
+
+  expect scan().bad_blocks() == [factory_entry, entry]
+  expect Chip.erased == [5]
+}
+
+test "a record still refuses a block that the store has lost" {
+  var record = scan()
+  Chip.set_marker(3, 0xff)
+  Store.causes.clear()
+  expect record.erase(3) fails :bad_block(factory_entry)
+}
