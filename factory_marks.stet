@@ -2,6 +2,8 @@
 
 pub module
 
+must not panic
+
 import ./bad_blocks { Table }
 
 pub type Reason = bad_blocks.Reason
@@ -137,6 +139,7 @@ pub fn ScanRecord.bad_blocks(self) -> List<BadBlock> {
 pub fn scan() -> ScanRecord fails ChipFault | StoreFault
     uses Chip.identify, Chip.read_spare, Store {
   claim if succeeds { is_what_was_read(result) }
+  claim if fails ChipFault(_) or fails StoreFault(_) { a_port_failed() or a_spare_was_misread() }
   claim never uses Chip except [Chip.identify, Chip.read_spare]
 
   chip = Chip.identify()
@@ -148,6 +151,11 @@ pub fn scan() -> ScanRecord fails ChipFault | StoreFault
 pub fn scan_in_order(order: [Size]) -> ScanRecord fails Refusal | ChipFault | StoreFault
     uses Chip.identify, Chip.read_spare, Store {
   claim if succeeds { is_what_was_read(result) }
+  claim if fails ChipFault(_) or fails StoreFault(_) { a_port_failed() or a_spare_was_misread() }
+  claim if fails Refusal(_) {
+    every Chip.identify returned chip { not covers(order, chip.geometry.blocks) }
+  }
+
   claim never uses Chip except [Chip.identify, Chip.read_spare]
 
   chip = Chip.identify()
@@ -177,6 +185,16 @@ spec fn lists_the_marks(record: ScanRecord) -> Bool {
     is_as_saved = cause is not none and Store.get(chip.serial, block) returned cause
     Chip.read_spare(block, 0) returned _ and (is_clean or is_new_mark or is_as_saved)
   }
+}
+
+spec fn a_spare_was_misread() -> Bool {
+  any Chip.identify returned chip {
+    any Chip.read_spare returned spare { spare.size != chip.geometry.spare_size }
+  }
+}
+
+spec fn a_port_failed() -> Bool {
+  Chip.identify failed _ or Chip.read_spare failed _ or Store.get failed _ or Store.put failed _
 }
 
 spec fn was_read_as_marked(block: Int, geometry: Geometry) -> Bool {
@@ -243,6 +261,7 @@ pub fn ScanRecord.erase(edit self, block: Size) fails Refusal | WentBad | ChipFa
   claim before Chip.erase(target) { (old self).cause(target.block) != :factory_mark }
   claim if fails Refusal(_) { Chip.erase never called and not (old self).may_write(block) }
   claim succeeds == (Chip.erase returned :done)
+  claim if fails ChipFault(_) or fails StoreFault(_) { a_port_failed() or Chip.erase failed _ }
   claim if fails WentBad(_) { Chip.erase returned :failed and @is_saved(block) }
   claim if Chip.erase returned :failed { @cause(block) == :retired(:erase_failed) }
   claim if succeeds { @cause(block) is none }
@@ -271,6 +290,7 @@ pub fn ScanRecord.program(edit self, block: Size, page: Size, data: [u8], spare:
   }
 
   claim succeeds == (Chip.program returned :done)
+  claim if fails ChipFault(_) or fails StoreFault(_) { a_port_failed() or Chip.program failed _ }
   claim if fails WentBad(_) { Chip.program returned :failed and @is_saved(block) }
   claim if Chip.program returned :failed { @cause(block) == :retired(:program_failed) }
   claim if succeeds { @cause(block) is none }
@@ -307,6 +327,7 @@ pub fn ScanRecord.retire(edit self, block: Size, reason: Reason)
     fails Refusal | ChipFault | StoreFault uses Chip.identify, Store {
   claim if succeeds { (old self).is_on_this_chip(block) and @is_saved(block) }
   claim if fails Refusal(_) { not (old self).is_on_this_chip(block) }
+  claim if fails ChipFault(_) or fails StoreFault(_) { a_port_failed() }
   claim if succeeds and (old self).may_write(block) { @cause(block) == :retired(reason) }
   claim @differs_only_at(block, old self)
 
@@ -344,6 +365,8 @@ fn ScanRecord.check_block(self, block: Size) {
 // Brings the table and the store into line on one block. Another record of this chip may have added
 // it to the store, or this one may have failed to save it.
 fn ScanRecord.sync(edit self, block: Size) {
+  proved require block < @chip().geometry.blocks
+
   if Store.get(@chip().serial, block) is some(saved) {
     reveal @findings.bad.add(block, saved)
   } else if @cause(block) is some(unsaved) {
@@ -358,12 +381,16 @@ fn ScanRecord.good_block(self, block: Size) -> GoodBlock {
 }
 
 fn ScanRecord.give_up_on(edit self, block: Size, reason: Reason) {
+  proved require block < @chip().geometry.blocks
+
   @add_retired(block, reason)
   fail WentBad { block, reason }
 }
 
 // The table comes first, so that this record refuses the block even if the store fails.
 fn ScanRecord.add_retired(edit self, block: Size, reason: Reason) {
+  proved require block < @chip().geometry.blocks
+
   reveal @findings.bad.add(block, :retired(reason))
   Store.put(@chip().serial, block, :retired(reason))
 }
