@@ -71,7 +71,7 @@ Refusal is Shown {
   fn text(self) -> Text {
     match self {
       :wrong_chip => "the scan record is for another chip"
-      :bad_block(entry) => "block {entry.block} is bad ({entry.cause})"
+      :bad_block(entry) => "block {entry.block} is bad: {entry.cause}"
       :no_such_block(block) => "the chip has no block {block}"
       :no_such_page(page) => "a block has no page {page}"
       :data_too_long => "the data doesn't fit in a page"
@@ -83,7 +83,7 @@ Refusal is Shown {
 }
 
 WentBad is Shown {
-  fn text(self) -> Text { "block {@block} went bad ({@reason})" }
+  fn text(self) -> Text { "block {@block} went bad: {@reason}" }
 }
 
 ChipFault is Shown {

@@ -1,0 +1,21 @@
+import factory_marks { BadBlock, ChipFault, Refusal, StoreFault, WentBad }
+
+fn message(refusal: Refusal) -> Text { "{refusal}" }
+
+test message {
+  :wrong_chip           => "the scan record is for another chip"
+  :bad_block(BadBlock { block: 3, cause: :factory_mark }) => "block 3 is bad: factory_mark"
+  :bad_block(BadBlock { block: 3, cause: :retired(:worn_out) }) => "block 3 is bad: retired(worn_out)"
+  :no_such_block(16)    => "the chip has no block 16"
+  :no_such_page(4)      => "a block has no page 4"
+  :data_too_long        => "the data doesn't fit in a page"
+  :spare_too_long       => "the spare bytes don't fit in a page's spare area"
+  :overwrites_marker    => "the marker byte of a block's first page has to stay all ones"
+  :left_out_of_order(2) => "the scan's order leaves out block 2"
+}
+
+test "a failure says what failed, and why" {
+  expect "{WentBad { block: 9, reason: :erase_failed }}" == "block 9 went bad: erase_failed"
+  expect "{ChipFault { reason: "no answer" }}" == "the chip's driver failed: no answer"
+  expect "{StoreFault { reason: "full" }}" == "the bad-block store failed: full"
+}
