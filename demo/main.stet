@@ -1,7 +1,7 @@
 // Firmware that formats a chip at each start, with a driver and a store of its own. Between the two
 // starts a factory mark fades, and its block still isn't erased.
 
-import factory_marks { Cause, Chip, ChipInfo, Geometry, GoodBlock, Store }
+import factory_marks { Cause, Chip, ChipFault, ChipInfo, Geometry, GoodBlock, Store }
 
 fn format_chip() {
   var record = factory_marks.scan()
@@ -31,9 +31,14 @@ ToyChip is Chip {
   }
 
   fn read_data(self, _block: Size, _page: Size) -> List<u8> { [] }
-  fn read_spare(self, block: Size, _page: Size) -> List<u8> { [@markers[block]] }
+
+  fn read_spare(self, block: Size, _page: Size) -> List<u8> {
+    @check_address(block)
+    [@markers[block]]
+  }
 
   fn erase(edit self, target: GoodBlock) -> Chip.erase {
+    @check_address(target.block)
     if target.block == @worn_block { return :failed }
     @markers[target.block] = 0xff
     :done
@@ -42,6 +47,10 @@ ToyChip is Chip {
   fn program(self, target: GoodBlock, _page: Size, _data: [u8], _spare: [u8]) -> Chip.program {
     if target.block == @worn_block { :failed } else { :done }
   }
+}
+
+fn ToyChip.check_address(self, block: Size) {
+  if block >= @markers.size { fail ChipFault { reason: "there's no block {block}" } }
 }
 
 // Real firmware keeps this where it outlasts a power cut, such as in an EEPROM.
