@@ -153,7 +153,7 @@ pub fn scan_in_order(order: [Size]) -> ScanRecord fails Refusal | ChipFault | St
   claim if succeeds { is_what_was_read(result) }
   claim if fails ChipFault(_) or fails StoreFault(_) { a_port_failed() or a_spare_was_misread() }
   claim if fails Refusal(_) {
-    every Chip.identify returned chip { not covers(order, chip.geometry.blocks) }
+    any Chip.identify returned chip { not covers(order, chip.geometry.blocks) }
   }
 
   claim never uses Chip except [Chip.identify, Chip.read_spare]
@@ -259,7 +259,7 @@ pub fn ScanRecord.erase(edit self, block: Size) fails Refusal | WentBad | ChipFa
     uses Chip.identify, Chip.erase, Store {
   claim before Chip.erase(target) { target.block == block and (old self).may_write(block) }
   claim before Chip.erase(target) { (old self).cause(target.block) != :factory_mark }
-  claim if fails Refusal(_) { Chip.erase never called and not (old self).may_write(block) }
+  claim if fails Refusal(_) { Chip.erase never called and (old self).must_not_write(block) }
   claim succeeds == (Chip.erase returned :done)
   claim if fails ChipFault(_) or fails StoreFault(_) { a_port_failed() or Chip.erase failed _ }
   claim if fails WentBad(_) { Chip.erase returned :failed and @is_saved(block) }
@@ -286,7 +286,7 @@ pub fn ScanRecord.program(edit self, block: Size, page: Size, data: [u8], spare:
   }
 
   claim if fails Refusal(_) {
-    Chip.program never called and not ((old self).may_write(block) and is_valid)
+    Chip.program never called and ((old self).must_not_write(block) or not is_valid)
   }
 
   claim succeeds == (Chip.program returned :done)
@@ -326,9 +326,12 @@ fn check_page(geometry: Geometry, page: Size, data: [u8], spare: [u8]) {
 pub fn ScanRecord.retire(edit self, block: Size, reason: Reason)
     fails Refusal | ChipFault | StoreFault uses Chip.identify, Store {
   claim if succeeds { (old self).is_on_this_chip(block) and @is_saved(block) }
-  claim if fails Refusal(_) { not (old self).is_on_this_chip(block) }
+  claim if fails Refusal(_) { (old self).is_elsewhere(block) }
   claim if fails ChipFault(_) or fails StoreFault(_) { a_port_failed() }
-  claim if succeeds and (old self).may_write(block) { @cause(block) == :retired(reason) }
+  claim if succeeds and (old self).cause(block) is none and not Store.get returned some(_) {
+    @cause(block) == :retired(reason)
+  }
+
   claim @differs_only_at(block, old self)
 
   @check_block(block)
@@ -347,6 +350,18 @@ spec fn ScanRecord.may_write(self, block: Size) -> Bool {
   @is_on_this_chip(block)
     and @cause(block) is none
     and last Store.get(@chip().serial, block) returned none
+}
+
+// These two are grounds for a refusal. Just negating the two above would also excuse a call that
+// refused without asking the chip or the store.
+spec fn ScanRecord.is_elsewhere(self, block: Size) -> Bool {
+  block >= @chip().geometry.blocks or any Chip.identify returned chip { chip != @chip() }
+}
+
+spec fn ScanRecord.must_not_write(self, block: Size) -> Bool {
+  @is_elsewhere(block)
+    or @cause(block) is not none
+    or Store.get(@chip().serial, block) returned some(_)
 }
 
 // The block is in the table, and the store has an entry for it.
