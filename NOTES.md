@@ -13,3 +13,19 @@
 4. A factory-bad block is never erased, even when it later reads clean.
 5. A block that goes bad later joins the same table with its cause, and no block ever leaves it.
 6. The table from a scan doesn't depend on the order that the blocks were read in.
+
+## Other rules
+- A chip is the record's own only if both its serial and its geometry are the same. The store goes
+  by the serial alone.
+- A mark that first shows in a later scan counts as a factory mark, unless the block was already
+  retired. Markers aren't read between scans.
+- Retiring a block writes nothing to the chip, so other software that reads the markers won't see it.
+- A scan fails with a `ChipFault` if a marker can't be read, or a spare area has the wrong size. The
+  marks that it saw until then stay saved.
+- An order may name a block twice. The block is listed if either read shows a mark.
+- Nothing is erased, programmed or retired while the store can't be read.
+- If a block goes bad and the store can't save it, the call fails with a `StoreFault`. That record
+  still refuses the block, and its next erase, program or retire of that block saves it.
+- With two records of one chip, one lists what the other added only once a call of its own names that
+  block. It won't write to the block in the meantime.
+- The package doesn't track which pages are programmed, so programming one twice isn't refused.

@@ -1,3 +1,90 @@
 # factory_marks
-Records a raw flash chip's factory bad-block marks before the first erase destroys them, and refuses
-erases without that record.
+A Stet package for storage firmware on raw flash. A new chip has some blocks marked bad at the
+factory, by a byte in the spare area of the block's first page, and the first erase wipes that mark.
+This package scans the marks into a record, and then erases, programs and retires blocks for you.
+There's no erase without that chip's record, and none of a block that the record lists.
+
+## Start
+Add the package to your project, where DIR is this folder:
+
+    stet add DIR flash/factory_marks
+
+It comes with a fake chip, so this works as a .tests file, with no hardware:
+
+```stet
+import flash/factory_marks { Chip, FakeChip }
+
+with factory_marks  // A fake chip and a fake store.
+
+test "a factory-bad block is never erased" with Chip = FakeChip.new("chip-1", marked: [3]) {
+  var record = factory_marks.scan()
+  record.erase(4)
+  record.program(4, 0, "hello")
+  expect Chip.read_data(4, 0).starts_with("hello")
+
+  Chip.set_marker(3, 0xff)  // The mark fades, and the block reads clean.
+  expect record.erase(3) fails :bad_block(_)
+
+  record.retire(4, :worn_out)
+  expect factory_marks.scan().bad_blocks().map(entry => entry.block) == [3, 4]
+}
+```
+
+demo/main.stet is a whole program with a driver and a store of its own. To build and run it:
+
+    stet build demo/main.stet -o tmp/demo && tmp/demo
+
+## Calls
+| Call | What it does |
+|-|-|
+| `scan()` | Reads every block's marker, saves the marks, and returns a `ScanRecord`. Call it at each start. A later scan also lists what was saved for the chip. |
+| `scan_in_order(order)` | The same, in an order of yours that names every block. |
+| `record.erase(block)` | Erases a good block. |
+| `record.program(block, page, data, spare)` | Programs a page of a good block. `spare` is optional, and has to leave the marker all ones. |
+| `record.retire(block, reason)` | Adds a block to the table. A listed block keeps its first cause. |
+| `record.bad_blocks()`, `record.cause(block)` | The table, lowest block first, or one block's entry. |
+| `record.chip()` | The serial and geometry of the chip that was scanned. |
+
+To read a page, call `Chip.read_data` or `Chip.read_spare` yourself. That works on a bad block too,
+so you can move its data.
+
+| Failure | What happened |
+|-|-|
+| `Refusal` | The call was turned down, as for `:wrong_chip` or `:bad_block(entry)`. The chip is as it was. |
+| `WentBad` | The chip reported that the erase or program failed. The block is now in the table. |
+| `ChipFault` | The driver couldn't carry out a command. No block is retired for that. |
+| `StoreFault` | The store failed, so a change to the table may not be saved. Repeat the call. |
+
+## What you provide
+The package reaches nothing but two ports, and takes their word.
+- **`Chip`** is your driver. Its `identify` has to give a serial that no other chip has, such as
+  ONFI's unique ID, and says where the marker is. Its `erase` and `program` take a `GoodBlock`, which
+  only the package can make, so the rest of your firmware can't call them directly.
+- **`Store`** gets and puts one table entry at a time, somewhere that outlasts a power cut. It's how
+  the scan after a restart knows of a retired block, or a mark that has faded. If the store is wiped
+  and the record is gone too, the next scan knows only the marks that it can still read.
+
+In tests, `FakeChip.new(serial, marked, geometry)` makes a chip of any size. It can change a marker
+(`set_marker`), fail erases or programs (`failing_erases`, `failing_programs`), and have driver faults
+(`unreadable`, `is_write_protected`, `is_connected`), and `erased` lists its erases. `FakeStore` can
+fail too. Both are in factory_marks.fakes.
+
+## How it's checked
+**Proved,** whatever the driver and the store answer:
+- A chip's first scan reads every block's marker, and lists exactly those that aren't all ones. A
+  later one adds the saved entries. No record is returned until each new mark has been saved.
+- Two first scans give the same table in any two orders, if the chip's answers don't change.
+- An erase or a program reaches the chip only for the block that you named, only if the chip has
+  just identified itself as the record's, and only if neither the record nor the store lists the block.
+- A program passes on your bytes unchanged, and never one that would clear a bit of the marker.
+- A failed erase or program, or a `retire` that succeeds, leaves the block in the table, and a good
+  block gets that cause. No call removes a record's entry or changes its cause.
+- A scan, an erase, a program or a retire fails only for one of the reasons above, so a good block
+  isn't refused. The package never panics.
+
+**Checked by the compiler:** a scan asks the chip only for its identity and its spare areas. No other
+code can make a `ScanRecord` or a `GoodBlock`, and test/forgery.sh tries to.
+
+**Only tested:** that the table carries over from one record to the next, across restarts and between
+two records held at once (each call's gets and puts are proved, but not a store that connects them).
+Also which `Refusal` you get, the messages, the fakes and the demo. Nothing has run on real hardware.
