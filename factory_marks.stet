@@ -6,6 +6,30 @@ must not panic
 
 import ./bad_blocks { Table }
 
+// The claims on a function say nothing of the next one that's added. These hold for the whole
+// package, and leave no way to change a chip, the store or a table but by the functions they name.
+claim never uses Chip.erase except [ScanRecord.erase]
+claim never uses Chip.program except [ScanRecord.program]
+
+claim never uses Store.put except [
+  scan,
+  scan_in_order,
+  ScanRecord.erase,
+  ScanRecord.program,
+  ScanRecord.retire,
+]
+
+claim never uses Table.add except [
+  scan,
+  scan_in_order,
+  ScanRecord.erase,
+  ScanRecord.program,
+  ScanRecord.retire,
+]
+
+// A record needs a table, so there's no making a blank one.
+claim never uses Table.new except [scan, scan_in_order]
+
 pub type Reason = bad_blocks.Reason
 pub type Cause = bad_blocks.Cause
 pub type BadBlock = bad_blocks.BadBlock

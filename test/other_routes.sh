@@ -1,0 +1,48 @@
+#!/bin/sh
+# A function that's added to the package mustn't be able to go around the calls that are proved.
+set -e
+
+copy=$(mktemp -d)
+trap 'rm -r "$copy"' EXIT
+
+# Adds the given code to a copy of the package, and prints what the compiler said.
+check_with() {
+  cp package.stet bad_blocks.stet factory_marks.stet "$copy"
+  printf '\n%s\n' "$1" >> "$copy/factory_marks.stet"
+  (cd "$copy" && stet check 2>&1)
+}
+
+# The error has to be the expected one, so that a slip in this script doesn't pass for a refusal.
+refused() {
+  if output=$(check_with "$2"); then
+    echo "this was accepted: $2"
+    exit 1
+  fi
+
+  case $output in
+    *"$1"*) ;;
+    *) echo "expected $1 for: $2"; echo "$output"; exit 1 ;;
+  esac
+}
+
+check_with 'pub fn ScanRecord.erase_first(edit self) uses Chip, Store { @erase(0) catch _ {} }'
+
+refused 'never uses Chip.erase' 'pub fn ScanRecord.wipe(self) fails Refusal | ChipFault uses Chip {
+  _ = Chip.erase(@good_block(0))
+}'
+
+refused 'never uses Chip.program' 'pub fn ScanRecord.mark(self) fails Refusal | ChipFault uses Chip {
+  _ = Chip.program(@good_block(0), 0, [], [0])
+}'
+
+refused 'never uses Store.put' 'pub fn reserve(serial: Str) fails StoreFault uses Store {
+  Store.put(serial, 0, :factory_mark)
+}'
+
+refused 'never uses Table.add' 'pub fn ScanRecord.reserve(edit self) {
+  reveal @findings.bad.add(0, :factory_mark)
+}'
+
+refused 'never uses Table.new' 'pub fn forget(edit record: ScanRecord) {
+  reveal record.findings.bad = Table.new(1)
+}'
