@@ -27,6 +27,9 @@ claim never uses Table.add except [
   ScanRecord.retire,
 ]
 
+// With a GoodBlock, a caller could give the driver an erase of its own.
+claim never uses Table.good_block except [ScanRecord.erase, ScanRecord.program]
+
 // A record needs a table, so there's no making a blank one.
 claim never uses Table.new except [scan, scan_in_order]
 
@@ -50,9 +53,9 @@ pub data ChipInfo { serial: Serial, geometry: Geometry }
 // The driver couldn't carry out a command. That says nothing about the block, so it retires none.
 pub data ChipFault { reason: Text }
 
-// A block that the chip's record doesn't list as bad. Only this module can make one, so no other
+// A block that the chip's record doesn't list as bad. Only the package can make one, so no other
 // code can go around the record by calling the driver itself.
-pub check GoodBlock { pub block: Size }
+pub type GoodBlock = bad_blocks.GoodBlock
 
 // A driver for a real or a simulated chip. `failed` is the chip's own report that the block is bad.
 pub port Chip {
@@ -124,7 +127,7 @@ type Findings { chip: ChipInfo, bad: Table }
 
 // Shows that a chip was scanned, and holds its table of bad blocks. Only a scan makes one.
 pub type ScanRecord { findings: Issued<Findings> }
-  claim @table_size() == @chip().geometry.blocks
+  claim @table().serial == @chip().serial and @table().blocks() == @chip().geometry.blocks
   // However a call ends, the record is for the same chip, and no entry is lost or rewritten.
   claim every method { @keeps_all_of(old self) }
 
@@ -138,7 +141,7 @@ spec fn ScanRecord.differs_only_at(self, block: Size, earlier: ScanRecord) -> Bo
   every other: Size { other == block or @cause(other) == earlier.cause(other) }
 }
 
-fn ScanRecord.table_size(self) -> Size { reveal @findings.bad.blocks() }
+fn ScanRecord.table(self) -> read Table { reveal @findings.bad }
 
 // The chip that was scanned.
 pub fn ScanRecord.chip(self) -> ChipInfo { reveal @findings.chip }
@@ -251,7 +254,7 @@ fn read_marks(chip: ChipInfo, order: [Size]) -> ScanRecord {
 
   claim if succeeds { result.chip() == chip and lists_the_marks(result) }
 
-  var bad = Table.new(chip.geometry.blocks)
+  var bad = Table.new(chip.serial, chip.geometry.blocks)
   for block in 0..chip.geometry.blocks {
     if Store.get(chip.serial, block) is some(cause) { bad.add(block, cause) }
   }
@@ -415,8 +418,9 @@ fn ScanRecord.sync(edit self, block: Size) {
 
 // The table decides, and not the marker, which may read clean by now.
 fn ScanRecord.good_block(self, block: Size) -> GoodBlock {
-  if @cause(block) is some(cause) { fail Refusal.bad_block(BadBlock { block, cause }) }
-  GoodBlock { block }
+  proved require block < @chip().geometry.blocks
+
+  @table().good_block(block) catch entry { fail Refusal.bad_block(entry) }
 }
 
 fn ScanRecord.give_up_on(edit self, block: Size, reason: Reason) {

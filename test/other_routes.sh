@@ -27,12 +27,20 @@ refused() {
 
 check_with 'pub fn ScanRecord.erase_first(edit self) uses Chip, Store { @erase(0) catch _ {} }'
 
-refused 'never uses Chip.erase' 'pub fn ScanRecord.wipe(self) fails Refusal | ChipFault uses Chip {
-  _ = Chip.erase(@good_block(0))
+refused 'never uses Chip.erase' 'pub fn wipe(target: GoodBlock) fails ChipFault uses Chip {
+  _ = Chip.erase(target)
 }'
 
-refused 'never uses Chip.program' 'pub fn ScanRecord.mark(self) fails Refusal | ChipFault uses Chip {
-  _ = Chip.program(@good_block(0), 0, [], [0])
+refused 'never uses Chip.program' 'pub fn mark(target: GoodBlock) fails ChipFault uses Chip {
+  _ = Chip.program(target, 0, [], [0])
+}'
+
+refused 'error: not-yours:' 'pub fn ScanRecord.wipe(self) fails ChipFault uses Chip {
+  for block in 0..@chip().geometry.blocks { _ = Chip.erase(GoodBlock { block }) }
+}'
+
+refused 'never uses Table.good_block' 'pub fn ScanRecord.lend(self) -> GoodBlock fails Refusal {
+  @good_block(0)
 }'
 
 refused 'never uses Store.put' 'pub fn reserve(serial: Str) fails StoreFault uses Store {
@@ -44,5 +52,5 @@ refused 'never uses Table.add' 'pub fn ScanRecord.reserve(edit self) {
 }'
 
 refused 'never uses Table.new' 'pub fn forget(edit record: ScanRecord) {
-  reveal record.findings.bad = Table.new(1)
+  reveal record.findings.bad = Table.new("a", 1)
 }'
