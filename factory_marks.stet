@@ -166,6 +166,10 @@ pub fn ScanRecord.bad_blocks(self) -> List<BadBlock> {
 pub fn scan() -> ScanRecord fails ChipFault | StoreFault
     uses Chip.identify, Chip.read_spare, Store {
   claim if succeeds { is_what_was_read(result) }
+  claim before Store.put(serial, block, cause) {
+    is_new_entry(serial, block) and is_mark_that_was_read(serial, block, cause)
+  }
+
   claim if fails ChipFault(_) or fails StoreFault(_) { a_port_failed() or a_spare_was_misread() }
   claim never uses Chip except [Chip.identify, Chip.read_spare]
 
@@ -178,6 +182,10 @@ pub fn scan() -> ScanRecord fails ChipFault | StoreFault
 pub fn scan_in_order(order: [Size]) -> ScanRecord fails Refusal | ChipFault | StoreFault
     uses Chip.identify, Chip.read_spare, Store {
   claim if succeeds { is_what_was_read(result) }
+  claim before Store.put(serial, block, cause) {
+    is_new_entry(serial, block) and is_mark_that_was_read(serial, block, cause)
+  }
+
   claim if fails ChipFault(_) or fails StoreFault(_) { a_port_failed() or a_spare_was_misread() }
   claim if fails Refusal(_) {
     any Chip.identify returned chip { not covers(order, chip.geometry.blocks) }
@@ -212,6 +220,21 @@ spec fn lists_the_marks(record: ScanRecord) -> Bool {
     is_as_saved = cause is not none and Store.get(chip.serial, block) returned cause
     Chip.read_spare(block, 0) returned _ and (is_clean or is_new_mark or is_as_saved)
   }
+}
+
+// The store has just said that it has nothing for this block, so no cause is overwritten.
+spec fn is_new_entry(serial: Str, block: Size) -> Bool {
+  last Store.get(serial, block) returned none and Store.put(serial, block) never called
+}
+
+// Saving anything else in a scan would lose a good block for good.
+spec fn is_mark_that_was_read(serial: Str, block: Size, cause: Cause) -> Bool {
+  last Chip.identify returned chip
+    and serial == chip.serial
+    and block < chip.geometry.blocks
+    and cause == :factory_mark
+    and was_read_as_marked(block, chip.geometry)
+    and not a_spare_was_misread()
 }
 
 spec fn a_spare_was_misread() -> Bool {
@@ -253,14 +276,25 @@ fn read_marks(chip: ChipInfo, order: [Size]) -> ScanRecord {
   proved require covers(order, chip.geometry.blocks)
 
   claim if succeeds { result.chip() == chip and lists_the_marks(result) }
+  claim before Store.put(serial, block, _) { is_new_entry(serial, block) }
 
   var bad = Table.new(chip.serial, chip.geometry.blocks)
   for block in 0..chip.geometry.blocks {
+    invariant every each in 0..block {
+      bad.cause(each) is not none or last Store.get(chip.serial, each) returned none
+    }
+
     if Store.get(chip.serial, block) is some(cause) { bad.add(block, cause) }
   }
 
   // Each mark is saved as it's found, so a scan that's cut short doesn't lose it.
   for block in order {
+    invariant every each in 0..chip.geometry.blocks {
+      bad.cause(each) is not none or is_new_entry(chip.serial, each)
+    }
+
+    invariant every Chip.read_spare returned spare { spare.size == chip.geometry.spare_size }
+
     if is_marked(block, chip.geometry) and bad.cause(block) is none {
       Store.put(chip.serial, block, :factory_mark)
       bad.add(block, :factory_mark)
@@ -286,6 +320,13 @@ pub fn ScanRecord.erase(edit self, block: Size) fails Refusal | WentBad | ChipFa
     uses Chip.identify, Chip.erase, Store {
   claim before Chip.erase(target) { target.block == block and (old self).may_write(block) }
   claim before Chip.erase(target) { (old self).cause(target.block) != :factory_mark }
+  claim before Store.put(serial, saved, cause) {
+    went_bad = Chip.erase returned :failed and cause == :retired(:erase_failed)
+    saved == block
+      and (old self).may_save(serial, block)
+      and (went_bad or cause == (old self).cause(block))
+  }
+
   claim if fails Refusal(_) { Chip.erase never called and (old self).must_not_write(block) }
   claim succeeds == (Chip.erase returned :done)
   claim if fails ChipFault(_) or fails StoreFault(_) { a_port_failed() or Chip.erase failed _ }
@@ -310,6 +351,13 @@ pub fn ScanRecord.program(edit self, block: Size, page: Size, data: [u8], spare:
 
   claim before Chip.program(_, sent_page, sent_data, sent_spare) {
     sent_page == page and sent_data == data and sent_spare == spare
+  }
+
+  claim before Store.put(serial, saved, cause) {
+    went_bad = Chip.program returned :failed and cause == :retired(:program_failed)
+    saved == block
+      and (old self).may_save(serial, block)
+      and (went_bad or cause == (old self).cause(block))
   }
 
   claim if fails Refusal(_) {
@@ -352,6 +400,12 @@ fn check_page(geometry: Geometry, page: Size, data: [u8], spare: [u8]) {
 // Takes a block out of use for good. One that's already in the table keeps its first cause.
 pub fn ScanRecord.retire(edit self, block: Size, reason: Reason)
     fails Refusal | ChipFault | StoreFault uses Chip.identify, Store {
+  claim before Store.put(serial, saved, cause) {
+    saved == block
+      and (old self).may_save(serial, block)
+      and cause == ((old self).cause(block) else :retired(reason))
+  }
+
   claim if succeeds { (old self).is_on_this_chip(block) and @is_saved(block) }
   claim if fails Refusal(_) { (old self).is_elsewhere(block) }
   claim if fails ChipFault(_) or fails StoreFault(_) { a_port_failed() }
@@ -379,7 +433,11 @@ spec fn ScanRecord.may_write(self, block: Size) -> Bool {
     and last Store.get(@chip().serial, block) returned none
 }
 
-// These two are grounds for a refusal. Just negating the two above would also excuse a call that
+spec fn ScanRecord.may_save(self, serial: Str, block: Size) -> Bool {
+  @is_on_this_chip(block) and serial == @chip().serial and is_new_entry(serial, block)
+}
+
+// These two are grounds for a refusal. Just negating the ones above would also excuse a call that
 // refused without asking the chip or the store.
 spec fn ScanRecord.is_elsewhere(self, block: Size) -> Bool {
   block >= @chip().geometry.blocks or any Chip.identify returned chip { chip != @chip() }

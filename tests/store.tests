@@ -85,3 +85,19 @@ test "a record still refuses a block that the store has lost" {
   Store.causes.clear()
   expect record.erase(3) fails :bad_block(factory_entry)
 }
+
+test "only what went bad is put, and only once" {
+  _ = scan()
+  var record = scan()
+  Chip.failing_erases.add(7)
+  for _ in 0..2 {
+    record.erase(4)
+    record.program(4, 0, "x")
+    record.retire(3, :worn_out)
+    record.retire(5, :worn_out)
+    expect record.erase(7) fails _
+  }
+
+  expect Store.put.calls.map(call => BadBlock { block: call.args.block, cause: call.args.cause })
+    == [factory_entry, worn_entry, BadBlock { block: 7, cause: :retired(:erase_failed) }]
+}
