@@ -1,6 +1,130 @@
-// A rule about two calls. Only a test calls this function, which is here for its claim.
+// Rules about several calls. Only tests call these functions, which are here for their claims.
 
-import ./factory_marks { Chip, Store }
+import ./factory_marks { Cause, Chip, Reason, ScanRecord, Store, WentBad }
+
+// A call that firmware can make. A write or a retire starts with which of its records it uses.
+pub type Step =
+  | scan
+  | scan_in_order(List<Size>)
+  | erase(Size, Size)
+  | program(Size, Size, Size, List<u8>, List<u8>)
+  | retire(Size, Size, Reason)
+  | restart
+
+// Takes any steps, with any records, and carries on after each failure. At each step the driver may
+// be for another chip, and any marker may read differently. It ends with the next start's scan.
+// The claims are about one block of one chip, which may be any.
+pub fn live(serial: Str, block: Size, take records: List<ScanRecord>, steps: [Step]) -> ScanRecord {
+  // Once the block has been found bad, no record of any age erases or programs it.
+  claim before Chip.erase(target) { is_harmless(target.block, serial, block) }
+  claim before Chip.program(target, _, _, _) { is_harmless(target.block, serial, block) }
+
+  // At the next start it's still in the table, with the cause that any earlier scan gave it.
+  claim if succeeds and store_remembers(serial, block) and has_block(result, serial, block) {
+    not was_found_bad(serial, block) or result.cause(block) is not none
+  }
+
+  claim if succeeds and store_remembers(serial, block) and has_block(result, serial, block) {
+    not store_has_one_cause(serial, block) or every cause: Cause {
+      not was_listed(serial, block, cause) or result.cause(block) == cause
+    }
+  }
+
+  var held = records
+  for step in steps {
+    invariant not was_found_bad(serial, block) or was_saved(serial, block)
+    invariant every cause: Cause {
+      not was_listed(serial, block, cause) or was_saved_as(serial, block, cause)
+    }
+
+    take_step(edit held, step) catch _ {}
+  }
+
+  factory_marks.scan()
+}
+
+fn take_step(edit records: List<ScanRecord>, step: Step) {
+  match step {
+    :scan => records.push(factory_marks.scan())
+    :scan_in_order(order) => records.push(factory_marks.scan_in_order(order))
+    :erase(at, block) => if edit records.get(at) is some(record) {
+      record.erase(block) catch WentBad(_) { note_went_bad(record.chip().serial, block) }
+    }
+    :program(at, block, page, data, spare) => if edit records.get(at) is some(record) {
+      record.program(block, page, data, spare) catch WentBad(_) {
+        note_went_bad(record.chip().serial, block)
+      }
+    }
+    :retire(at, block, reason) => if edit records.get(at) is some(record) {
+      record.retire(block, reason)
+    }
+    :restart => records.clear()
+  }
+}
+
+// The claims look back at this call.
+fn note_went_bad(_serial: Str, _block: Size) {}
+
+spec fn is_harmless(written: Size, serial: Str, block: Size) -> Bool {
+  is_elsewhere = written != block or last Chip.identify returned chip and chip.serial != serial
+  is_elsewhere or not store_remembers(serial, block) or not was_found_bad(serial, block)
+}
+
+spec fn has_block(record: ScanRecord, serial: Str, block: Size) -> Bool {
+  record.chip().serial == serial and block < record.chip().geometry.blocks
+}
+
+// A call has told the firmware that the block is in the table.
+spec fn was_found_bad(serial: Str, block: Size) -> Bool {
+  was_retired = any ScanRecord.retire(record, named, _) returned _ {
+    record.chip().serial == serial and named == block
+  }
+
+  was_retired
+    or note_went_bad(serial, block) called
+    or any cause: Cause { was_listed(serial, block, cause) }
+}
+
+spec fn was_listed(serial: Str, block: Size, cause: Cause) -> Bool {
+  by_scan = any factory_marks.scan returned record {
+    record.chip().serial == serial and record.cause(block) == cause
+  }
+
+  by_scan or any factory_marks.scan_in_order returned record {
+    record.chip().serial == serial and record.cause(block) == cause
+  }
+}
+
+spec fn was_saved(serial: Str, block: Size) -> Bool {
+  Store.put(serial, block) returned _ or Store.get(serial, block) returned some(_)
+}
+
+// What's assumed of the store: once it has taken or shown an entry, it doesn't say that there's
+// none. It may fail at any time, even in a put that it has carried out.
+spec fn store_remembers(serial: Str, block: Size) -> Bool {
+  keeps_puts = after Store.put(put_serial, put_block, _) returned _ {
+    put_serial != serial or put_block != block or not Store.get(serial, block) returned none
+  }
+
+  keeps_puts
+    and after Store.get(got_serial, got_block) returned some(_) {
+      got_serial != serial or got_block != block or not Store.get(serial, block) returned none
+    }
+}
+
+// Nor does it take or show one cause for the block, and also another.
+spec fn store_has_one_cause(serial: Str, block: Size) -> Bool {
+  every first: Cause {
+    every second: Cause {
+      first == second
+        or not (was_saved_as(serial, block, first) and was_saved_as(serial, block, second))
+    }
+  }
+}
+
+spec fn was_saved_as(serial: Str, block: Size, cause: Cause) -> Bool {
+  Store.put(serial, block, cause) returned _ or Store.get(serial, block) returned some(cause)
+}
 
 // Two first scans of one chip give the same table, whatever their orders. A first scan is one that
 // finds nothing in the store, as if each of these had a new one.

@@ -1,4 +1,31 @@
-import ./factory_marks { Cause, FakeChip, Geometry, small_geometry }
+import ./factory_marks { ChipInfo, FakeStore, Geometry, GoodBlock }
+
+// Block 1 has a mark, and block 2 can't be written. A tested claim is also tried on generated
+// providers, and a generated FakeChip may have more blocks than there's memory for.
+type ThreeBlocks {}
+
+ThreeBlocks is Chip {
+  fn identify(self) -> ChipInfo {
+    geometry = Geometry { blocks: 3, pages_per_block: 1, data_size: 1, spare_size: 1 }
+    ChipInfo { serial: "a", geometry }
+  }
+
+  fn read_data(self, _block: Size, _page: Size) -> List<u8> { [0xff] }
+
+  fn read_spare(self, block: Size, _page: Size) -> List<u8> {
+    [if block == 1 { 0 } else { 0xff }]
+  }
+
+  fn erase(self, target: GoodBlock) -> Chip.erase {
+    if target.block == 2 { :failed } else { :done }
+  }
+
+  fn program(self, target: GoodBlock, _page: Size, _data: [u8], _spare: [u8]) -> Chip.program {
+    if target.block == 2 { :failed } else { :done }
+  }
+}
+
+with Chip = ThreeBlocks {}
 
 type EmptyStore {}
 
@@ -7,8 +34,27 @@ EmptyStore is Store {
   fn put(self, _serial: Str, _block: Size, _cause: Cause) {}
 }
 
-test "a real run with marks meets the claim's conditions"
-    with Chip = FakeChip.new("a", [1], Geometry { ..small_geometry, blocks: 3 }),
-      Store = EmptyStore {} {
+test "a real run with marks meets the claim's conditions" with Store = EmptyStore {} {
   expect orders_agree_on(each(0..3), [0, 1, 2], [2, 1, 0])
+}
+
+fn live_on_a_sound_store(block: Size, steps: [Step]) -> ScanRecord {
+  tested claim store_remembers("a", block) and store_has_one_cause("a", block)
+
+  live("a", block, [], steps)
+}
+
+const every_kind_of_step: List<Step> = [
+  :scan,
+  :retire(0, 0, :worn_out),
+  :program(0, 2, 0, [7], []),
+  :restart,
+  :scan_in_order([2, 1, 0]),
+  :erase(0, 1),
+]
+
+test "a real life meets the claims' conditions" (more: List<Step>) with Store = FakeStore {} {
+  record = live_on_a_sound_store(each(0..3), every_kind_of_step + more)
+  expect record.bad_blocks().map(entry => entry.cause)
+    == [:retired(:worn_out), :factory_mark, :retired(:program_failed)]
 }
