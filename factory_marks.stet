@@ -170,7 +170,9 @@ pub fn scan() -> ScanRecord fails ChipFault | StoreFault
     is_new_entry(serial, block) and is_mark_that_was_read(serial, block, cause)
   }
 
-  claim if fails ChipFault(_) or fails StoreFault(_) { a_port_failed() or a_spare_was_misread() }
+  claim every Chip.identify returned chip { not a_mark_was_dropped(chip) }
+  claim before Chip.read_spare(block, page) { is_first_page(block, page) }
+  claim (fails ChipFault(_) or fails StoreFault(_)) == (a_port_failed() or a_spare_was_misread())
   claim never uses Chip except [Chip.identify, Chip.read_spare]
 
   chip = Chip.identify()
@@ -186,7 +188,9 @@ pub fn scan_in_order(order: [Size]) -> ScanRecord fails Refusal | ChipFault | St
     is_new_entry(serial, block) and is_mark_that_was_read(serial, block, cause)
   }
 
-  claim if fails ChipFault(_) or fails StoreFault(_) { a_port_failed() or a_spare_was_misread() }
+  claim every Chip.identify returned chip { not a_mark_was_dropped(chip) }
+  claim before Chip.read_spare(block, page) { is_first_page(block, page) }
+  claim (fails ChipFault(_) or fails StoreFault(_)) == (a_port_failed() or a_spare_was_misread())
   claim if fails Refusal(_) {
     any Chip.identify returned chip { not covers(order, chip.geometry.blocks) }
   }
@@ -220,6 +224,20 @@ spec fn lists_the_marks(record: ScanRecord) -> Bool {
     is_as_saved = cause is not none and Store.get(chip.serial, block) returned cause
     Chip.read_spare(block, 0) returned _ and (is_clean or is_new_mark or is_as_saved)
   }
+}
+
+// A mark was read that the store neither had nor was given, even in a scan that's cut short.
+spec fn a_mark_was_dropped(chip: ChipInfo) -> Bool {
+  any Chip.read_spare(block, _) returned spare {
+    spare.size == chip.geometry.spare_size
+      and spare[chip.geometry.marker_offset] != 0xff
+      and not Store.get(chip.serial, block) returned some(_)
+      and Store.put(chip.serial, block) never called
+  }
+}
+
+spec fn is_first_page(block: Size, page: Size) -> Bool {
+  last Chip.identify returned chip and block < chip.geometry.blocks and page == 0
 }
 
 // The store has just said that it has nothing for this block, so no cause is overwritten.
@@ -277,11 +295,19 @@ fn read_marks(chip: ChipInfo, order: [Size]) -> ScanRecord {
 
   claim if succeeds { result.chip() == chip and lists_the_marks(result) }
   claim before Store.put(serial, block, _) { is_new_entry(serial, block) }
+  claim not a_mark_was_dropped(chip)
+  claim fails
+    == (a_port_failed()
+      or any Chip.read_spare returned spare { spare.size != chip.geometry.spare_size })
 
   var bad = Table.new(chip.serial, chip.geometry.blocks)
   for block in 0..chip.geometry.blocks {
     invariant every each in 0..block {
       bad.cause(each) is not none or last Store.get(chip.serial, each) returned none
+    }
+
+    invariant every each in 0..chip.geometry.blocks {
+      bad.cause(each) is none or Store.get(chip.serial, each) returned some(_)
     }
 
     if Store.get(chip.serial, block) is some(cause) { bad.add(block, cause) }
@@ -293,6 +319,13 @@ fn read_marks(chip: ChipInfo, order: [Size]) -> ScanRecord {
       bad.cause(each) is not none or is_new_entry(chip.serial, each)
     }
 
+    invariant every each in 0..chip.geometry.blocks {
+      bad.cause(each) is none
+        or Store.get(chip.serial, each) returned some(_)
+        or Store.put(chip.serial, each) called
+    }
+
+    invariant not a_mark_was_dropped(chip)
     invariant every Chip.read_spare returned spare { spare.size == chip.geometry.spare_size }
 
     if is_marked(block, chip.geometry) and bad.cause(block) is none {

@@ -1,6 +1,6 @@
 // Rules about several calls. Only tests call these functions, which are here for their claims.
 
-import ./factory_marks { Cause, Chip, Reason, ScanRecord, Store, WentBad }
+import ./factory_marks { Cause, Chip, ChipInfo, Reason, ScanRecord, Store, WentBad }
 
 // A call that firmware can make. A write or a retire starts with which of its records it uses.
 pub type Step =
@@ -43,6 +43,25 @@ pub fn live(serial: Str, block: Size, take records: List<ScanRecord>, steps: [St
   factory_marks.scan()
 }
 
+// The same life, for firmware that has just one chip. Its claims start from the marker itself.
+pub fn live_on_one_chip(
+  chip: ChipInfo,
+  block: Size,
+  take records: List<ScanRecord>,
+  steps: [Step],
+) {
+  // Once a block's mark has been read, even by a scan that then failed, it's never written.
+  claim before Chip.erase(target) { spares_the_mark(target.block, chip, block) }
+  claim before Chip.program(target, _, _, _) { spares_the_mark(target.block, chip, block) }
+
+  var held = records
+  for step in steps {
+    invariant not has_shown_mark(chip, block) or was_saved(chip.serial, block)
+
+    take_step(edit held, step) catch _ {}
+  }
+}
+
 fn take_step(edit records: List<ScanRecord>, step: Step) {
   match step {
     :scan => records.push(factory_marks.scan())
@@ -68,6 +87,22 @@ fn note_went_bad(_serial: Str, _block: Size) {}
 spec fn is_harmless(written: Size, serial: Str, block: Size) -> Bool {
   is_elsewhere = written != block or last Chip.identify returned chip and chip.serial != serial
   is_elsewhere or not store_remembers(serial, block) or not was_found_bad(serial, block)
+}
+
+spec fn spares_the_mark(written: Size, chip: ChipInfo, block: Size) -> Bool {
+  written != block or not store_remembers(chip.serial, block) or not has_shown_mark(chip, block)
+}
+
+// This leaves out a mark that the store failed to take, since nothing else outlasts that scan.
+spec fn has_shown_mark(chip: ChipInfo, block: Size) -> Bool {
+  is_only_chip = every Chip.identify returned connected { connected == chip }
+  is_marked = any Chip.read_spare(read_block, _) returned spare {
+    read_block == block
+      and spare.size == chip.geometry.spare_size
+      and spare[chip.geometry.marker_offset] != 0xff
+  }
+
+  is_only_chip and is_marked and Store.put(chip.serial, block) never failed
 }
 
 spec fn has_block(record: ScanRecord, serial: Str, block: Size) -> Bool {

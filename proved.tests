@@ -58,3 +58,18 @@ test "a real life meets the claims' conditions" (more: List<Step>) with Store = 
   expect record.bad_blocks().map(entry => entry.cause)
     == [:retired(:worn_out), :factory_mark, :retired(:program_failed)]
 }
+
+fn live_on_three_blocks() {
+  spec chip = ThreeBlocks {}.identify()
+
+  tested claim if Store.get never failed and Store.put never failed {
+    store_remembers("a", 1) and has_shown_mark(chip, 1)
+  }
+
+  live_on_one_chip(ThreeBlocks {}.identify(), 1, [], every_kind_of_step)
+}
+
+test "a real life on one chip meets the claims' conditions" with Store = FakeStore {} {
+  live_on_three_blocks()
+  expect Chip.erase never called and Chip.program.calls.size == 1
+}
