@@ -34,7 +34,11 @@ pub fn Table.new(serial: Str, blocks: Size) -> Table {
 pub fn Table.blocks(self) -> Size { @causes.size }
 
 // Returns why a block is bad, or none if it isn't in the table.
-pub fn Table.cause(self, block: Size) -> Cause? { try @causes.get(block) }
+pub fn Table.cause(self, block: Size) -> Cause? {
+  claim result is none or block < @blocks()
+
+  try @causes.get(block)
+}
 
 // Fails with the block's entry, if it has one.
 pub fn Table.good_block(self, block: Size) -> GoodBlock fails BadBlock {

@@ -361,9 +361,13 @@ pub fn ScanRecord.erase(edit self, block: Size) fails Refusal | WentBad | ChipFa
   }
 
   claim if fails Refusal(_) { Chip.erase never called and (old self).must_not_write(block) }
+  claim if fails Refusal(refusal) { @bears_out(refusal, block) }
   claim succeeds == (Chip.erase returned :done)
-  claim if fails ChipFault(_) or fails StoreFault(_) { a_port_failed() or Chip.erase failed _ }
+  claim Chip.erase.calls.size <= 1
+  claim (fails ChipFault(_) or fails StoreFault(_)) == (a_port_failed() or Chip.erase failed _)
   claim if fails WentBad(_) { Chip.erase returned :failed and @is_saved(block) }
+  claim if fails WentBad(bad) { bad.block == block and bad.reason == :erase_failed }
+  claim Chip.erase returned :failed or @learned_only_from_store(block, old self)
   claim if Chip.erase returned :failed { @cause(block) == :retired(:erase_failed) }
   claim if succeeds { @cause(block) is none }
   claim @differs_only_at(block, old self)
@@ -397,9 +401,16 @@ pub fn ScanRecord.program(edit self, block: Size, page: Size, data: [u8], spare:
     Chip.program never called and ((old self).must_not_write(block) or not is_valid)
   }
 
+  claim if fails Refusal(refusal) {
+    @bears_out(refusal, block) or page_bears_out(refusal, @chip().geometry, page, data, spare)
+  }
+
   claim succeeds == (Chip.program returned :done)
-  claim if fails ChipFault(_) or fails StoreFault(_) { a_port_failed() or Chip.program failed _ }
+  claim Chip.program.calls.size <= 1
+  claim (fails ChipFault(_) or fails StoreFault(_)) == (a_port_failed() or Chip.program failed _)
   claim if fails WentBad(_) { Chip.program returned :failed and @is_saved(block) }
+  claim if fails WentBad(bad) { bad.block == block and bad.reason == :program_failed }
+  claim Chip.program returned :failed or @learned_only_from_store(block, old self)
   claim if Chip.program returned :failed { @cause(block) == :retired(:program_failed) }
   claim if succeeds { @cause(block) is none }
   claim @differs_only_at(block, old self)
@@ -417,6 +428,22 @@ spec fn suits_page(geometry: Geometry, page: Size, data: [u8], spare: [u8]) -> B
     and data.size <= geometry.data_size
     and spare.size <= geometry.spare_size
     and (page > 0 or spare.size <= geometry.marker_offset or spare[geometry.marker_offset] == 0xff)
+}
+
+spec fn page_bears_out(
+  refusal: Refusal,
+  geometry: Geometry,
+  page: Size,
+  data: [u8],
+  spare: [u8],
+) -> Bool {
+  match refusal {
+    :no_such_page(named) => named == page and page >= geometry.pages_per_block
+    :data_too_long => data.size > geometry.data_size
+    :spare_too_long => spare.size > geometry.spare_size
+    :overwrites_marker => page == 0 and (spare.get(geometry.marker_offset) else 0xff) != 0xff
+    else => false
+  }
 }
 
 fn check_page(geometry: Geometry, page: Size, data: [u8], spare: [u8]) {
@@ -441,11 +468,18 @@ pub fn ScanRecord.retire(edit self, block: Size, reason: Reason)
 
   claim if succeeds { (old self).is_on_this_chip(block) and @is_saved(block) }
   claim if fails Refusal(_) { (old self).is_elsewhere(block) }
-  claim if fails ChipFault(_) or fails StoreFault(_) { a_port_failed() }
-  claim if succeeds and (old self).cause(block) is none and not Store.get returned some(_) {
+  claim if fails Refusal(refusal) { @bears_out(refusal, block) }
+  claim (fails ChipFault(_) or fails StoreFault(_)) == a_port_failed()
+
+  // A good block gets the caller's reason once the store has said that it's new, even if the put
+  // fails.
+  claim if (old self).cause(block) is none and Store.get(@chip().serial, block) returned none {
     @cause(block) == :retired(reason)
+  } else {
+    @learned_only_from_store(block, old self)
   }
 
+  claim if fails Refusal(_) or fails ChipFault(_) { Store.get never called }
   claim @differs_only_at(block, old self)
 
   @check_block(block)
@@ -480,6 +514,23 @@ spec fn ScanRecord.must_not_write(self, block: Size) -> Bool {
   @is_elsewhere(block)
     or @cause(block) is not none
     or Store.get(@chip().serial, block) returned some(_)
+}
+
+// What the refusal says is true. A block that's refused as bad is in the store by then, even if an
+// earlier call failed to save it.
+spec fn ScanRecord.bears_out(self, refusal: Refusal, block: Size) -> Bool {
+  match refusal {
+    :wrong_chip => any Chip.identify returned chip { chip != @chip() }
+    :no_such_block(named) => named == block and block >= @chip().geometry.blocks
+    :bad_block(entry) => entry.block == block and @cause(block) == entry.cause and @is_saved(block)
+    else => false
+  }
+}
+
+// The block's entry is as it was, or is the one that the store gave.
+spec fn ScanRecord.learned_only_from_store(self, block: Size, earlier: ScanRecord) -> Bool {
+  cause = @cause(block)
+  cause == earlier.cause(block) or Store.get(@chip().serial, block) returned cause
 }
 
 // The block is in the table, and the store has an entry for it.
