@@ -161,14 +161,32 @@ spec fn was_saved_as(serial: Str, block: Size, cause: Cause) -> Bool {
   Store.put(serial, block, cause) returned _ or Store.get(serial, block) returned some(cause)
 }
 
-// Two first scans of one chip give the same table, whatever their orders. A first scan is one that
-// finds nothing in the store, as if each of these had a new one.
-pub fn orders_agree_on(block: Size, first: [Size], second: [Size]) -> Bool {
-  claim if succeeds and chip_is_steady() and not Store.get returned some(_) { result }
+// Two scans of one chip give the same table, whatever their orders, if they find the same entries
+// in the store. That's so for two first scans, each with a new store.
+pub fn scan_twice(first: [Size], second: [Size]) -> (ScanRecord, ScanRecord) {
+  claim if succeeds {
+    was_scanned(first, result.0) and was_scanned(second, result.1)
+  }
 
-  one = factory_marks.scan_in_order(first)
-  other = factory_marks.scan_in_order(second)
-  one.cause(block) == other.cause(block)
+  claim if succeeds and chip_is_steady() and store_is_steady() {
+    every block: Size { result.0.cause(block) == result.1.cause(block) }
+  }
+
+  (factory_marks.scan_in_order(first), factory_marks.scan_in_order(second))
+}
+
+spec fn was_scanned(order: [Size], record: ScanRecord) -> Bool {
+  any factory_marks.scan_in_order(given) returned scanned {
+    given == order and identical(scanned, record)
+  }
+}
+
+spec fn store_is_steady() -> Bool {
+  every Store.get(serial_a, block_a) returned a {
+    every Store.get(serial_b, block_b) returned b {
+      serial_a != serial_b or block_a != block_b or a == b
+    }
+  }
 }
 
 // The chip gave the same answer each time that it was asked the same thing.

@@ -27,15 +27,27 @@ ThreeBlocks is Chip {
 
 with Chip = ThreeBlocks {}
 
-type EmptyStore {}
+// Block 0 was retired. Nothing that's put is kept, so each scan finds the same.
+type FixedStore {}
 
-EmptyStore is Store {
-  fn get(self, _serial: Str, _block: Size) -> Cause? { none }
+FixedStore is Store {
+  fn get(self, _serial: Str, block: Size) -> Cause? {
+    if block == 0 { :retired(:worn_out) } else { none }
+  }
+
   fn put(self, _serial: Str, _block: Size, _cause: Cause) {}
 }
 
-test "a real run with marks meets the claim's conditions" with Store = EmptyStore {} {
-  expect orders_agree_on(each(0..3), [0, 1, 2], [2, 1, 0])
+fn scan_both_ways() -> (ScanRecord, ScanRecord) {
+  tested claim chip_is_steady() and store_is_steady()
+
+  scan_twice([0, 1, 2], [2, 1, 0])
+}
+
+test "two real scans meet the claim's conditions" with Store = FixedStore {} {
+  (one, other) = scan_both_ways()
+  expect one.bad_blocks().map(entry => entry.cause) == [:retired(:worn_out), :factory_mark]
+  expect other.bad_blocks() == one.bad_blocks()
 }
 
 fn live_on_a_sound_store(block: Size, steps: [Step]) -> ScanRecord {
