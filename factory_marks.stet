@@ -207,23 +207,27 @@ spec fn is_what_was_read(record: ScanRecord) -> Bool {
   Chip.identify returned chip and lists_the_marks(record)
 }
 
-// Every block's marker was read. A saved block has its saved cause. Any other is listed just if its
-// marker wasn't all ones, and is then saved. The order of the reads doesn't come into it.
+// Every block's marker was read. The order of the reads doesn't come into it.
 spec fn lists_the_marks(record: ScanRecord) -> Bool {
   chip = record.chip()
   every block in 0..chip.geometry.blocks {
-    cause = record.cause(block)
-    is_marked = was_read_as_marked(block, chip.geometry)
-    is_new = Store.get(chip.serial, block) returned none
-      and not Store.get(chip.serial, block) returned some(_)
-    is_clean = cause is none and is_new and not is_marked
-    is_new_mark = cause == :factory_mark
-      and is_new
-      and is_marked
-      and Store.put(chip.serial, block, :factory_mark) returned _
-    is_as_saved = cause is not none and Store.get(chip.serial, block) returned cause
-    Chip.read_spare(block, 0) returned _ and (is_clean or is_new_mark or is_as_saved)
+    Chip.read_spare(block, 0) returned _ and is_right_entry(chip, block, record.cause(block))
   }
+}
+
+// A saved block has its saved cause. Any other is listed just if its marker wasn't all ones, and is
+// then saved.
+spec fn is_right_entry(chip: ChipInfo, block: Int, cause: Cause?) -> Bool {
+  is_marked = was_read_as_marked(block, chip.geometry)
+  is_new = Store.get(chip.serial, block) returned none
+    and not Store.get(chip.serial, block) returned some(_)
+  is_clean = cause is none and is_new and not is_marked
+  is_new_mark = cause == :factory_mark
+    and is_new
+    and is_marked
+    and Store.put(chip.serial, block, :factory_mark) returned _
+  is_as_saved = cause is not none and Store.get(chip.serial, block) returned cause
+  is_clean or is_new_mark or is_as_saved
 }
 
 // A mark was read that the store neither had nor was given, even in a scan that's cut short.
@@ -256,9 +260,11 @@ spec fn is_mark_that_was_read(serial: Str, block: Size, cause: Cause) -> Bool {
 }
 
 spec fn a_spare_was_misread() -> Bool {
-  any Chip.identify returned chip {
-    any Chip.read_spare returned spare { spare.size != chip.geometry.spare_size }
-  }
+  any Chip.identify returned chip { a_spare_did_not_fit(chip.geometry) }
+}
+
+spec fn a_spare_did_not_fit(geometry: Geometry) -> Bool {
+  any Chip.read_spare returned spare { spare.size != geometry.spare_size }
 }
 
 spec fn a_port_failed() -> Bool {
@@ -296,37 +302,34 @@ fn read_marks(chip: ChipInfo, order: [Size]) -> ScanRecord {
   claim if succeeds { result.chip() == chip and lists_the_marks(result) }
   claim before Store.put(serial, block, _) { is_new_entry(serial, block) }
   claim not a_mark_was_dropped(chip)
-  claim fails
-    == (a_port_failed()
-      or any Chip.read_spare returned spare { spare.size != chip.geometry.spare_size })
+  claim fails == (a_port_failed() or a_spare_did_not_fit(chip.geometry))
 
   var bad = Table.new(chip.serial, chip.geometry.blocks)
   for block in 0..chip.geometry.blocks {
-    invariant every each in 0..block {
-      bad.cause(each) is not none or last Store.get(chip.serial, each) returned none
-    }
-
+    // The table has what the store gave for each block so far, and the rest haven't been asked for.
     invariant every each in 0..chip.geometry.blocks {
-      bad.cause(each) is none or Store.get(chip.serial, each) returned some(_)
+      if each < block {
+        is_right_entry(chip, each, bad.cause(each))
+          and (bad.cause(each) is not none or is_new_entry(chip.serial, each))
+      } else {
+        bad.cause(each) is none and Store.get(chip.serial, each) never called
+      }
     }
 
     if Store.get(chip.serial, block) is some(cause) { bad.add(block, cause) }
   }
 
   // Each mark is saved as it's found, so a scan that's cut short doesn't lose it.
-  for block in order {
+  for at, block in order {
+    // The table is right for the markers that have been read so far.
     invariant every each in 0..chip.geometry.blocks {
-      bad.cause(each) is not none or is_new_entry(chip.serial, each)
+      is_right_entry(chip, each, bad.cause(each))
+        and (bad.cause(each) is not none or is_new_entry(chip.serial, each))
     }
 
-    invariant every each in 0..chip.geometry.blocks {
-      bad.cause(each) is none
-        or Store.get(chip.serial, each) returned some(_)
-        or Store.put(chip.serial, each) called
-    }
-
+    invariant every each in order[..at] { Chip.read_spare(each, 0) returned _ }
     invariant not a_mark_was_dropped(chip)
-    invariant every Chip.read_spare returned spare { spare.size == chip.geometry.spare_size }
+    invariant not a_spare_did_not_fit(chip.geometry)
 
     if is_marked(block, chip.geometry) and bad.cause(block) is none {
       Store.put(chip.serial, block, :factory_mark)
