@@ -1,4 +1,6 @@
-import factory_marks { BadBlock, Chip, ChipFault, FakeChip, Store, StoreFault, scan }
+import factory_marks {
+  BadBlock, Chip, ChipFault, FakeChip, Geometry, Store, StoreFault, scan, small_geometry,
+}
 import ./helpers { factory_bad }
 
 with factory_marks
@@ -100,4 +102,30 @@ test "only what went bad is put, and only once" {
 
   expect Store.put.calls.map(call => BadBlock { block: call.args.block, cause: call.args.cause })
     == [factory_entry, worn_entry, BadBlock { block: 7, cause: :retired(:erase_failed) }]
+}
+
+// Generated lives seldom reach one particular block or size of chip, so this tries each in turn.
+test "on a chip of any size, the store ends up with just the bad blocks" {
+  blocks = each(1..=130)
+  all: List<Size> = List.filled_by(blocks, block => block)
+  marked = all.filter(block => block % 3 == blocks % 3)
+  with Chip = FakeChip.new("a", marked, Geometry { ..small_geometry, blocks }) {
+    _ = scan()
+    for block in marked { Chip.set_marker(block, 0xff) }
+
+    var record = scan()
+    for block in all {
+      if marked.has(block) {
+        expect record.erase(block) fails :bad_block(_)
+        record.retire(block, :worn_out)
+      } else {
+        record.erase(block)
+        record.program(block, 0, "x")
+      }
+    }
+
+    expect Chip.erased == all.filter(block => not marked.has(block))
+    expect Store.causes.size == marked.size
+    expect scan().bad_blocks() == factory_bad(marked)
+  }
 }
