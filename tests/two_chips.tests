@@ -124,7 +124,7 @@ fn Socket.write(
     if @chip.failing_erases.has(block) {
       @suspect.add(block)
     } else if is_erase {
-      // It came after the last scan, which is when markers are read.
+      // Markers aren't read between scans, so an erase wipes a mark that has shown up since.
       _ = @marked.swap_remove(block)
     }
   }

@@ -1,0 +1,66 @@
+// Several tasks share one chip and one store, and each holds a record of its own.
+
+import factory_marks {
+  BadBlock, Cause, Chip, ChipFault, ChipInfo, FakeChip, FakeStore, Geometry, GoodBlock, Reason,
+  Store, StoreFault, scan, small_geometry,
+}
+import tasks
+
+shared type Board { chip: FakeChip, store: FakeStore = FakeStore {}, saved: List<Size> = [] }
+
+Board is Chip {
+  fn identify(self) -> ChipInfo { @chip.info }
+
+  fn read_data(edit self, block: Size, page: Size) -> List<u8> fails ChipFault {
+    with Chip = edit @chip { Chip.read_data(block, page) }
+  }
+
+  fn read_spare(edit self, block: Size, page: Size) -> List<u8> fails ChipFault {
+    with Chip = edit @chip { Chip.read_spare(block, page) }
+  }
+
+  fn erase(edit self, target: GoodBlock) -> Chip.erase fails ChipFault {
+    with Chip = edit @chip { Chip.erase(target) }
+  }
+
+  fn program(edit self, target: GoodBlock, page: Size, data: [u8], spare: [u8]) -> Chip.program
+      fails ChipFault {
+    with Chip = edit @chip { Chip.program(target, page, data, spare) }
+  }
+}
+
+Board is Store {
+  fn get(edit self, serial: Str, block: Size) -> Cause? fails StoreFault {
+    with Store = edit @store { Store.get(serial, block) }
+  }
+
+  fn put(edit self, serial: Str, block: Size, cause: Cause) fails StoreFault {
+    @saved.push(block)
+    with Store = edit @store { Store.put(serial, block, cause) }
+  }
+}
+
+with Chip, Store = Board { chip: FakeChip.new("a", [1], Geometry { ..small_geometry, blocks: 3 }) }
+
+// Returns the cause that the task's record ends up with for block 2.
+fn start_up(reason: Reason) -> Cause? {
+  var record = scan()
+  Chip.chip.set_marker(1, 0xff)
+  _ = tasks.sleep(1ms)
+  record.retire(2, reason)
+  _ = tasks.sleep(1ms)
+  record.erase(0)
+  expect record.erase(1) fails :bad_block(_)
+  expect record.erase(2) fails :bad_block(_)
+  record.cause(2)
+}
+
+test "tasks that scan, retire and erase at the same time agree on one table" {
+  reasons: List<Reason> = [:worn_out, :read_failed, :program_failed]
+  causes = simulate(only: [], () => tasks.map(reasons, reason => start_up(reason)))
+  expect Chip.chip.erased == [0, 0, 0]
+  expect Store.saved == [1, 2]
+  record = scan()
+  expect record.cause(1) == :factory_mark
+  expect causes.all(cause => cause is some(:retired(_)) and cause == record.cause(2))
+}
