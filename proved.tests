@@ -1,31 +1,10 @@
-import ./factory_marks { ChipInfo, FakeStore, Geometry, GoodBlock }
+// A claim whose condition is never met proves nothing, so these check that real runs meet them.
+// Each helper takes a record, which can't be generated, so that its claim is tried on the fakes
+// alone, and not on made-up answers.
 
-// Block 1 has a mark, and block 2 can't be written. A tested claim is also tried on generated
-// providers, and a generated FakeChip may have more blocks than there's memory for.
-type ThreeBlocks {}
+import ./factory_marks { FakeChip, FakeStore, Geometry, scan, small_geometry }
 
-ThreeBlocks is Chip {
-  fn identify(self) -> ChipInfo {
-    geometry = Geometry { blocks: 3, pages_per_block: 1, data_size: 1, spare_size: 1 }
-    ChipInfo { serial: "a", geometry }
-  }
-
-  fn read_data(self, _block: Size, _page: Size) -> List<u8> { [0xff] }
-
-  fn read_spare(self, block: Size, _page: Size) -> List<u8> {
-    [if block == 1 { 0 } else { 0xff }]
-  }
-
-  fn erase(self, target: GoodBlock) -> Chip.erase {
-    if target.block == 2 { :failed } else { :done }
-  }
-
-  fn program(self, target: GoodBlock, _page: Size, _data: [u8], _spare: [u8]) -> Chip.program {
-    if target.block == 2 { :failed } else { :done }
-  }
-}
-
-with Chip = ThreeBlocks {}
+with Chip = FakeChip.new("a", [1], Geometry { ..small_geometry, blocks: 3 })
 
 // Block 0 was retired. Nothing that's put is kept, so each scan finds the same.
 type FixedStore {}
@@ -38,50 +17,48 @@ FixedStore is Store {
   fn put(self, _serial: Str, _block: Size, _cause: Cause) {}
 }
 
-fn scan_both_ways() -> (ScanRecord, ScanRecord) {
+fn both_orders_agree_with(record: ScanRecord) -> Bool {
   tested claim chip_is_steady() and store_is_steady()
 
-  scan_twice([0, 1, 2], [2, 1, 0])
+  (one, other) = scan_twice([0, 1, 2], [2, 1, 0])
+  one.bad_blocks() == record.bad_blocks() and other.bad_blocks() == record.bad_blocks()
 }
 
 test "two real scans meet the claim's conditions" with Store = FixedStore {} {
-  (one, other) = scan_both_ways()
-  expect one.bad_blocks().map(entry => entry.cause) == [:retired(:worn_out), :factory_mark]
-  expect other.bad_blocks() == one.bad_blocks()
-}
-
-fn live_on_a_sound_store(block: Size, steps: [Step]) -> ScanRecord {
-  tested claim store_remembers("a", block) and store_has_one_cause("a", block)
-
-  live("a", block, [], steps)
+  record = scan()
+  expect record.bad_blocks().map(entry => entry.cause) == [:retired(:worn_out), :factory_mark]
+  expect both_orders_agree_with(record)
 }
 
 const every_kind_of_step: List<Step> = [
   :scan,
   :retire(0, 0, :worn_out),
-  :program(0, 2, 0, [7], []),
+  :program(1, 2, 0, [7], []),
   :restart,
   :scan_in_order([2, 1, 0]),
   :erase(0, 1),
 ]
 
+fn live_with(take record: ScanRecord, block: Size, steps: [Step]) -> ScanRecord {
+  tested claim store_remembers("a", block) and store_has_one_cause("a", block)
+
+  live("a", block, [record], steps)
+}
+
 test "a real life meets the claims' conditions" (more: List<Step>) with Store = FakeStore {} {
-  record = live_on_a_sound_store(each(0..3), every_kind_of_step + more)
+  Chip.failing_programs.add(2)
+  record = live_with(scan(), each(0..3), every_kind_of_step + more)
   expect record.bad_blocks().map(entry => entry.cause)
     == [:retired(:worn_out), :factory_mark, :retired(:program_failed)]
 }
 
-fn live_on_three_blocks() {
-  spec chip = ThreeBlocks {}.identify()
+fn live_on_one_chip_with(take record: ScanRecord, chip: ChipInfo) {
+  tested claim store_remembers("a", 1) and has_shown_mark(chip, 1)
 
-  tested claim if Store.get never failed and Store.put never failed {
-    store_remembers("a", 1) and has_shown_mark(chip, 1)
-  }
-
-  live_on_one_chip(ThreeBlocks {}.identify(), 1, [], every_kind_of_step)
+  live_on_one_chip(chip, 1, [record], every_kind_of_step)
 }
 
 test "a real life on one chip meets the claims' conditions" with Store = FakeStore {} {
-  live_on_three_blocks()
+  live_on_one_chip_with(scan(), Chip.info)
   expect Chip.erase never called and Chip.program.calls.size == 1
 }
