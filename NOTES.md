@@ -5,6 +5,9 @@
   blocks, and that a factory-bad block is never erased. Both can't hold if a mark fades and the chip
   is scanned again, as firmware does at each start. We keep the safer rule: the table is saved in a
   store that the caller provides, and a later scan lists the marked blocks and the saved ones.
+- **May calls for one chip overlap on different threads?** SPEC.md doesn't say. We assume not, and
+  README.md asks for a lock. A call gets an entry and then puts it, so two at once could both put
+  the same block, and the second cause would replace the first. The block would stay listed.
 
 ## Rules that must always hold
 1. A chip's first scan lists exactly the blocks whose marker byte isn't all ones.
@@ -13,6 +16,8 @@
 4. A factory-bad block is never erased, even when it later reads clean.
 5. A block that goes bad later joins the same table with its cause, and no block ever leaves it.
 6. The table from a scan doesn't depend on the order that the blocks were read in.
+7. A block is listed or saved only if it showed a mark, failed a write or was retired.
+8. An entry in the store is never overwritten.
 
 ## Other rules
 - A chip is the record's own only if both its serial and its geometry are the same. The store goes
@@ -22,6 +27,8 @@
 - Retiring a block writes nothing to the chip, so other software that reads the markers won't see it.
 - A scan fails with a `ChipFault` if a marker can't be read, or a spare area has the wrong size. The
   marks that it saw until then stay saved.
+- If the store can't save a mark, the scan fails. Should that mark fade before a scan saves it, it's
+  lost. A record from before the mark showed doesn't refuse the block either.
 - An order may name a block twice. The block is listed if either read shows a mark.
 - Nothing is erased, programmed or retired while the store can't be read.
 - If a block goes bad and the store can't save it, the call fails with a `StoreFault`. That record

@@ -64,27 +64,60 @@ The package reaches nothing but two ports, and takes their word.
   the scan after a restart knows of a retired block, or a mark that has faded. If the store is wiped
   and the record is gone too, the next scan knows only the marks that it can still read.
 
+Neither port waits, so tasks on one thread can share them. If several threads use one chip, hold a
+lock of your own around each call.
+
 In tests, `FakeChip.new(serial, marked, geometry)` makes a chip of any size. It can change a marker
 (`set_marker`), fail erases or programs (`failing_erases`, `failing_programs`), and have driver faults
 (`unreadable`, `is_write_protected`, `is_connected`), and `erased` lists its erases. `FakeStore` can
 fail too. Both are in factory_marks.fakes.
 
 ## How it's checked
-**Proved,** whatever the driver and the store answer:
+**Proved of each call,** whatever the driver and the store answer:
 - A chip's first scan reads every block's marker, and lists exactly those that aren't all ones. A
-  later one adds the saved entries. No record is returned until each new mark has been saved.
-- Two first scans give the same table in any two orders, if the chip's answers don't change.
-- An erase or a program reaches the chip only for the block that you named, only if the chip has
-  just identified itself as the record's, and only if neither the record nor the store lists the block.
+  later one adds the saved entries. No record is returned until each new mark has been saved, and a
+  scan that fails has still offered the store each new mark that it read.
+- An erase or a program reaches the chip at most once, only for the block that you named, only if
+  the chip has just identified itself as the record's, and only if neither the record nor the store
+  lists the block.
 - A program passes on your bytes unchanged, and never one that would clear a bit of the marker.
 - A failed erase or program, or a `retire` that succeeds, leaves the block in the table, and a good
   block gets that cause. No call removes a record's entry or changes its cause.
-- A scan, an erase, a program or a retire fails only for one of the reasons above, so a good block
-  isn't refused. The package never panics.
+- No good block is lost. A scan saves only the marks that it read. Any other call saves only the
+  block that you named, and only if you retired it, the chip failed it, or the record already had
+  it. A record gains an entry only in those ways, or from the store.
+- An entry is put only once in a call, and only after the store has said that it has none.
+- A call fails only for one of the reasons above, so a good block isn't refused. It never hides a
+  fault of the driver or the store. What a `WentBad` says is true, as is what a `Refusal` of an
+  erase, a program or a retire says. The package never panics, though it can run out of memory.
 
-**Checked by the compiler:** a scan asks the chip only for its identity and its spare areas. No other
-code can make a `ScanRecord` or a `GoodBlock`, and test/forgery.sh tries to.
+**Proved of any series of calls** (proved.stet), with any restarts, faults and faded marks, and any
+number of records and chips. These assume that the store doesn't lose or change an entry.
+- Once a scan has listed a block, a `retire` of it has succeeded, or a call has failed with
+  `WentBad`, no record ever erases or programs it. The next start's `scan()` lists it, with the
+  cause that any earlier scan gave it.
+- With a single chip, a block is never erased or programmed once its mark has been read, even by a
+  scan that then failed. That leaves out a mark that the store failed to save.
 
-**Only tested:** that the table carries over from one record to the next, across restarts and between
-two records held at once (each call's gets and puts are proved, but not a store that connects them).
-Also which `Refusal` you get, the messages, the fakes and the demo. Nothing has run on real hardware.
+It's also proved that two scans give the same table in any two orders, if the chip and the store
+give both the same answers.
+
+**Checked by the compiler,** for the whole package and any function that's added to it:
+- Only `record.erase` erases, and only `record.program` programs. Only those, `retire` and the scans
+  add to a table or to the store, and only the scans start a table.
+- A scan asks the chip only for its identity and its spare areas.
+- No code outside the package can make a `ScanRecord` or a `GoodBlock`.
+
+test/forgery.sh and test/other_routes.sh try to get around those.
+
+**Where the proofs stop:**
+- They take the ports' word. They don't cover your driver or your store, a chip that's swapped in
+  the middle of a call, or your own calls of `Store.put`.
+- They're about one call at a time, so they don't cover calls that overlap on different threads.
+- bad_blocks.stet is the one file that can make a `GoodBlock` or a table from nothing, so read any
+  function that's added there.
+
+**Only tested:** tasks that share a chip on one thread, that a retired block still has your reason
+after a restart, which `Refusal` you get if several apply or an order is wrong, that a fault is
+blamed on the right port, that `scan_in_order` reads in your order, the messages, the fakes and the
+demo. Nothing has run on real hardware.
