@@ -25,6 +25,15 @@ test "a retired block keeps its cause after a restart, whatever its marker reads
   expect scan().bad_blocks() == [factory_entry, worn_entry]
 }
 
+test "a block that was retired as unreadable doesn't stop the next start" {
+  var record = scan()
+  Chip.unreadable.add(5)
+  expect Chip.read_data(5, 0) fails ChipFault { .. }
+  record.retire(5, :read_failed)
+  expect scan().bad_blocks()
+    == [factory_entry, BadBlock { block: 5, cause: :retired(:read_failed) }]
+}
+
 test "one store keeps several chips apart" {
   _ = scan()
   with Chip = FakeChip.new("b", [7]) { expect scan().bad_blocks() == factory_bad([7]) }
