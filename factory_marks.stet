@@ -171,7 +171,7 @@ pub fn scan() -> ScanRecord fails ChipFault | StoreFault
   }
 
   claim every Chip.identify returned chip { not a_mark_was_dropped(chip) }
-  claim before Chip.read_spare(block, page) { is_first_page(block, page) }
+  claim before Chip.read_spare(block, page) { is_first_page(block, page) and may_be_good(block) }
   claim (fails ChipFault(_) or fails StoreFault(_)) == (a_port_failed() or a_spare_was_misread())
   claim never uses Chip except [Chip.identify, Chip.read_spare]
 
@@ -189,7 +189,7 @@ pub fn scan_in_order(order: [Size]) -> ScanRecord fails Refusal | ChipFault | St
   }
 
   claim every Chip.identify returned chip { not a_mark_was_dropped(chip) }
-  claim before Chip.read_spare(block, page) { is_first_page(block, page) }
+  claim before Chip.read_spare(block, page) { is_first_page(block, page) and may_be_good(block) }
   claim (fails ChipFault(_) or fails StoreFault(_)) == (a_port_failed() or a_spare_was_misread())
   claim if fails Refusal(_) {
     any Chip.identify returned chip { not covers(order, chip.geometry.blocks) }
@@ -242,6 +242,11 @@ spec fn a_mark_was_dropped(chip: ChipInfo) -> Bool {
 
 spec fn is_first_page(block: Size, page: Size) -> Bool {
   last Chip.identify returned chip and block < chip.geometry.blocks and page == 0
+}
+
+// A bad block may give any answer or none, so a scan that depended on one could fail for good.
+spec fn may_be_good(block: Size) -> Bool {
+  last Chip.identify returned chip and is_new_entry(chip.serial, block)
 }
 
 // The store has just said that it has nothing for this block, so no cause is overwritten.

@@ -83,7 +83,8 @@ fn Socket.scan(edit self, is_backward: Bool, is_store_sound: Bool) -> ScanRecord
   record = with Chip = edit @chip {
     if is_backward { scan_in_order(order) } else { scan() }
   } catch _ {
-    expect not is_store_sound or not @chip.unreadable.is_empty()
+    // A block that's known to be bad is no excuse.
+    expect not is_store_sound or not @reported.has_all(@chip.unreadable)
     return none
   }
 
