@@ -18,6 +18,7 @@
 6. The table from a scan doesn't depend on the order that the blocks were read in.
 7. A block is listed or saved only if it showed a mark, failed a write or was retired.
 8. An entry in the store is never overwritten.
+9. A block that's in the store can't make a scan fail.
 
 ## Other rules
 - A chip is the record's own only if both its serial and its geometry are the same. The store goes
@@ -25,8 +26,8 @@
 - A mark that first shows in a later scan counts as a factory mark, unless the block was already
   retired. Markers aren't read between scans.
 - Retiring a block writes nothing to the chip, so other software that reads the markers won't see it.
-- A scan fails with a `ChipFault` if a marker can't be read, or a spare area has the wrong size. The
-  marks that it saw until then stay saved.
+- A scan fails with a `ChipFault` if an unlisted block's marker can't be read, or its spare area has
+  the wrong size. The marks that it saw until then stay saved.
 - If the store can't save a mark, the scan fails. Should that mark fade before a scan saves it, it's
   lost. A record from before the mark showed doesn't refuse the block either.
 - An order may name a block twice. The block is listed if either read shows a mark.

@@ -37,7 +37,7 @@ demo/main.stet is a whole program with a driver and a store of its own. To build
 ## Calls
 | Call | What it does |
 |-|-|
-| `scan()` | Reads every block's marker, saves the marks, and returns a `ScanRecord`. Call it at each start. A later scan also lists what was saved for the chip. |
+| `scan()` | Reads every block's marker, saves the marks, and returns a `ScanRecord`. Call it at each start. A later scan also lists the blocks that were saved for the chip, and doesn't read those. |
 | `scan_in_order(order)` | The same, in an order of yours that names every block. |
 | `record.erase(block)` | Erases a good block. |
 | `record.program(block, page, data, spare)` | Programs a page of a good block. `spare` is optional, and has to leave the marker all ones. |
@@ -75,8 +75,10 @@ fail too. Both are in factory_marks.fakes.
 ## How it's checked
 **Proved of each call,** whatever the driver and the store answer:
 - A chip's first scan reads every block's marker, and lists exactly those that aren't all ones. A
-  later one adds the saved entries. No record is returned until each new mark has been saved, and a
-  scan that fails has still offered the store each new mark that it read.
+  later one lists the saved entries, and does the same for the other blocks. It never reads a saved
+  block, so one that has become unreadable can't stop it.
+- No record is returned until each new mark has been saved, and a scan that fails has still offered
+  the store each new mark that it read.
 - An erase or a program reaches the chip at most once, only for the block that you named, only if
   the chip has just identified itself as the record's, and only if neither the record nor the store
   lists the block.

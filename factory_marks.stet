@@ -162,7 +162,7 @@ pub fn ScanRecord.bad_blocks(self) -> List<BadBlock> {
 }
 
 // Reads every block's marker, and returns the chip's record once its marks are in the store. If the
-// chip was scanned before, the table also has all that was saved for it.
+// chip was scanned before, the table also has all that was saved for it, and those aren't read.
 pub fn scan() -> ScanRecord fails ChipFault | StoreFault
     uses Chip.identify, Chip.read_spare, Store {
   claim if succeeds { is_what_was_read(result) }
@@ -180,7 +180,7 @@ pub fn scan() -> ScanRecord fails ChipFault | StoreFault
 }
 
 // Scans the blocks in the given order, which has to name them all. A block that's named twice is
-// read twice, and is listed if either read shows a mark.
+// read again unless it's listed by then, so it's listed if either read shows a mark.
 pub fn scan_in_order(order: [Size]) -> ScanRecord fails Refusal | ChipFault | StoreFault
     uses Chip.identify, Chip.read_spare, Store {
   claim if succeeds { is_what_was_read(result) }
@@ -207,12 +207,16 @@ spec fn is_what_was_read(record: ScanRecord) -> Bool {
   Chip.identify returned chip and lists_the_marks(record)
 }
 
-// Every block's marker was read. The order of the reads doesn't come into it.
+// No block was left out. The order of the reads doesn't come into it.
 spec fn lists_the_marks(record: ScanRecord) -> Bool {
   chip = record.chip()
   every block in 0..chip.geometry.blocks {
-    Chip.read_spare(block, 0) returned _ and is_right_entry(chip, block, record.cause(block))
+    was_checked(chip, block) and is_right_entry(chip, block, record.cause(block))
   }
+}
+
+spec fn was_checked(chip: ChipInfo, block: Int) -> Bool {
+  Chip.read_spare(block, 0) returned _ or Store.get(chip.serial, block) returned some(_)
 }
 
 // A saved block has its saved cause. Any other is listed just if its marker wasn't all ones, and is
@@ -332,11 +336,14 @@ fn read_marks(chip: ChipInfo, order: [Size]) -> ScanRecord {
         and (bad.cause(each) is not none or is_new_entry(chip.serial, each))
     }
 
-    invariant every each in order[..at] { Chip.read_spare(each, 0) returned _ }
+    invariant every each in order[..at] { was_checked(chip, each) }
     invariant not a_mark_was_dropped(chip)
     invariant not a_spare_did_not_fit(chip.geometry)
 
-    if is_marked(block, chip.geometry) and bad.cause(block) is none {
+    // A listed block stays listed whatever its marker says, and it may not be readable at all.
+    if bad.cause(block) is not none { continue }
+
+    if is_marked(block, chip.geometry) {
       Store.put(chip.serial, block, :factory_mark)
       bad.add(block, :factory_mark)
     }

@@ -59,6 +59,11 @@ fn live_on_one_chip_with(take record: ScanRecord, chip: ChipInfo) {
 }
 
 test "a real life on one chip meets the claims' conditions" with Store = FakeStore {} {
-  live_on_one_chip_with(scan(), Chip.info)
+  // A saved block isn't read, so the mark has to be new to the life's first scan.
+  Chip.set_marker(1, 0xff)
+  record = scan()
+  Chip.set_marker(1, 0)
+
+  live_on_one_chip_with(record, Chip.info)
   expect Chip.erase never called and Chip.program.calls.size == 1
 }
