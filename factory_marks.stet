@@ -172,6 +172,9 @@ pub fn scan() -> ScanRecord fails ChipFault | StoreFault
 
   claim every Chip.identify returned chip { not a_mark_was_dropped(chip) }
   claim before Chip.read_spare(block, page) { is_first_page(block, page) and may_be_good(block) }
+  claim before Chip.read_spare { reads_were_confirmed() }
+  claim before Store.put { reads_were_confirmed() }
+  claim if succeeds { reads_were_confirmed() }
   claim (fails ChipFault(_) or fails StoreFault(_)) == (a_port_failed() or a_spare_was_misread())
   claim never uses Chip except [Chip.identify, Chip.read_spare]
 
@@ -190,6 +193,9 @@ pub fn scan_in_order(order: [Size]) -> ScanRecord fails Refusal | ChipFault | St
 
   claim every Chip.identify returned chip { not a_mark_was_dropped(chip) }
   claim before Chip.read_spare(block, page) { is_first_page(block, page) and may_be_good(block) }
+  claim before Chip.read_spare { reads_were_confirmed() }
+  claim before Store.put { reads_were_confirmed() }
+  claim if succeeds { reads_were_confirmed() }
   claim (fails ChipFault(_) or fails StoreFault(_)) == (a_port_failed() or a_spare_was_misread())
   claim if fails Refusal(_) {
     any Chip.identify returned chip { not covers(order, chip.geometry.blocks) }
@@ -246,6 +252,17 @@ spec fn a_mark_was_dropped(chip: ChipInfo) -> Bool {
 
 spec fn is_first_page(block: Size, page: Size) -> Bool {
   last Chip.identify returned chip and block < chip.geometry.blocks and page == 0
+}
+
+// The chip was asked who it is after every read so far, and it has never named another.
+spec fn reads_were_confirmed() -> Bool {
+  not the_chip_changed() and after Chip.read_spare returned _ { Chip.identify called }
+}
+
+spec fn the_chip_changed() -> Bool {
+  any Chip.identify returned one {
+    any Chip.identify returned other { one != other }
+  }
 }
 
 // A bad block may give any answer or none, so a scan that depended on one could fail for good.

@@ -1,6 +1,9 @@
 // The chip is changed partway through a scan, and the driver doesn't notice.
 
-import factory_marks { Chip, ChipFault, ChipInfo, FakeChip, GoodBlock, scan }
+import factory_marks {
+  Chip, ChipFault, ChipInfo, FakeChip, Geometry, ScanRecord, Store, scan, scan_in_order,
+  small_geometry,
+}
 import ./helpers { factory_bad }
 
 with factory_marks
@@ -32,4 +35,35 @@ test "one chip's markers don't go into another's record" {
   }
 
   with Chip = take first { expect scan().bad_blocks() == factory_bad([9]) }
+}
+
+const three_blocks = Geometry { ..small_geometry, blocks: 3 }
+
+fn any_marks() -> List<Size> {
+  var marks = List<Size>()
+  for block in 0..3 {
+    if each(false, true) { marks.push(block) }
+  }
+
+  marks
+}
+
+test "whenever the chip is changed, only its own marks are listed or saved" {
+  marks = any_marks()
+  first = FakeChip.new("a", marks, three_blocks)
+  second = FakeChip.new("b", any_marks(), three_blocks)
+  with Chip = Socket { first, second, commands_to_first: each(1..=8) } {
+    record: ScanRecord? = (if each(false, true) {
+      scan()
+    } else {
+      scan_in_order([2, 1, 0])
+    }) catch ChipFault(_) {
+      none
+    }
+
+    was_changed = Chip.commands > Chip.commands_to_first
+    expect record?.bad_blocks() == if was_changed { none } else { factory_bad(marks) }
+  }
+
+  expect Store.causes.all((key, _) => key.0 == "a" and marks.has(key.1))
 }
