@@ -19,6 +19,7 @@
 7. A block is listed or saved only if it showed a mark, failed a write or was retired.
 8. An entry in the store is never overwritten.
 9. A block that's in the store can't make a scan fail.
+10. A scan returns no record unless the same chip answered before and after each read.
 
 ## Other rules
 - A chip is the record's own only if both its serial and its geometry are the same. The store goes
@@ -28,6 +29,8 @@
 - Retiring a block writes nothing to the chip, so other software that reads the markers won't see it.
 - A scan fails with a `ChipFault` if an unlisted block's marker can't be read, or its spare area has
   the wrong size. The marks that it saw until then stay saved.
+- If the chip shows a mark and then doesn't say who it is, the scan fails but the mark is saved. That
+  can cost one good block, if the read came from another chip or an empty socket.
 - If the store can't save a mark, the scan fails. Should that mark fade before a scan saves it, it's
   lost. A record from before the mark showed doesn't refuse the block either.
 - An order may name a block twice. The block is listed if either read shows a mark.

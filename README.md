@@ -52,14 +52,15 @@ so you can move its data.
 |-|-|
 | `Refusal` | The call was turned down, as for `:wrong_chip` or `:bad_block(entry)`. The chip is as it was. |
 | `WentBad` | The chip reported that the erase or program failed. The block is now in the table. |
-| `ChipFault` | The driver couldn't carry out a command. No block is retired for that. |
+| `ChipFault` | The driver couldn't carry out a command, or the chip changed during a scan. No block is retired for that. |
 | `StoreFault` | The store failed, so a change to the table may not be saved. Repeat the call. |
 
 ## What you provide
 The package reaches nothing but two ports, and takes their word.
 - **`Chip`** is your driver. Its `identify` has to give a serial that no other chip has, such as
-  ONFI's unique ID, and says where the marker is. Its `erase` and `program` take a `GoodBlock`, which
-  only the package can make, so the rest of your firmware can't call them directly.
+  ONFI's unique ID, and says where the marker is. It has to ask the chip each time, since that's how
+  a swap is noticed. Its `erase` and `program` take a `GoodBlock`, which only the package can make,
+  so the rest of your firmware can't call them directly.
 - **`Store`** gets and puts one table entry at a time, somewhere that outlasts a power cut. It's how
   the scan after a restart knows of a retired block, or a mark that has faded. If the store is wiped
   and the record is gone too, the next scan knows only the marks that it can still read.
@@ -77,8 +78,9 @@ fail too. Both are in factory_marks.fakes.
 - A chip's first scan reads every block's marker, and lists exactly those that aren't all ones. A
   later one lists the saved entries, and does the same for the other blocks. It never reads a saved
   block, so one that has become unreadable can't stop it.
-- No record is returned until each new mark has been saved, and a scan that fails has still offered
-  the store each new mark that it read.
+- After each read, a scan asks the chip who it is. If another chip answers, the scan fails and saves
+  nothing more. Any other new mark is offered to the store before the scan reads on or fails, and no
+  record is returned until each has been saved.
 - An erase or a program reaches the chip at most once, only for the block that you named, only if
   the chip has just identified itself as the record's, and only if neither the record nor the store
   lists the block.
@@ -113,8 +115,10 @@ give both the same answers.
 test/forgery.sh and test/other_routes.sh try to get around those.
 
 **Where the proofs stop:**
-- They take the ports' word. They don't cover your driver or your store, a chip that's swapped in
-  the middle of a call, or your own calls of `Store.put`.
+- They take the ports' word. They don't cover your driver or your store, or your own calls of
+  `Store.put`.
+- They can't see a chip that's swapped between `identify` and the erase or program that follows, or
+  one that's swapped out and back around a single read.
 - They're about one call at a time, so they don't cover calls that overlap on different threads.
 - bad_blocks.stet is the one file that can make a `GoodBlock` or a table from nothing, so read any
   function that's added there.

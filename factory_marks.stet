@@ -170,12 +170,12 @@ pub fn scan() -> ScanRecord fails ChipFault | StoreFault
     is_new_entry(serial, block) and is_mark_that_was_read(serial, block, cause)
   }
 
-  claim every Chip.identify returned chip { not a_mark_was_dropped(chip) }
+  claim each_mark_was_offered() or the_chip_changed()
   claim before Chip.read_spare(block, page) { is_first_page(block, page) and may_be_good(block) }
-  claim before Chip.read_spare { reads_were_confirmed() }
+  claim before Chip.read_spare { reads_were_confirmed() and each_mark_was_offered() }
   claim before Store.put { reads_were_confirmed() }
   claim if succeeds { reads_were_confirmed() }
-  claim (fails ChipFault(_) or fails StoreFault(_)) == (a_port_failed() or a_spare_was_misread())
+  claim (fails ChipFault(_) or fails StoreFault(_)) == a_scan_went_wrong()
   claim never uses Chip except [Chip.identify, Chip.read_spare]
 
   chip = Chip.identify()
@@ -191,12 +191,12 @@ pub fn scan_in_order(order: [Size]) -> ScanRecord fails Refusal | ChipFault | St
     is_new_entry(serial, block) and is_mark_that_was_read(serial, block, cause)
   }
 
-  claim every Chip.identify returned chip { not a_mark_was_dropped(chip) }
+  claim each_mark_was_offered() or the_chip_changed()
   claim before Chip.read_spare(block, page) { is_first_page(block, page) and may_be_good(block) }
-  claim before Chip.read_spare { reads_were_confirmed() }
+  claim before Chip.read_spare { reads_were_confirmed() and each_mark_was_offered() }
   claim before Store.put { reads_were_confirmed() }
   claim if succeeds { reads_were_confirmed() }
-  claim (fails ChipFault(_) or fails StoreFault(_)) == (a_port_failed() or a_spare_was_misread())
+  claim (fails ChipFault(_) or fails StoreFault(_)) == a_scan_went_wrong()
   claim if fails Refusal(_) {
     any Chip.identify returned chip { not covers(order, chip.geometry.blocks) }
   }
@@ -240,6 +240,10 @@ spec fn is_right_entry(chip: ChipInfo, block: Int, cause: Cause?) -> Bool {
   is_clean or is_new_mark or is_as_saved
 }
 
+spec fn each_mark_was_offered() -> Bool {
+  every Chip.identify returned chip { not a_mark_was_dropped(chip) }
+}
+
 // A mark was read that the store neither had nor was given, even in a scan that's cut short.
 spec fn a_mark_was_dropped(chip: ChipInfo) -> Bool {
   any Chip.read_spare(block, _) returned spare {
@@ -277,12 +281,21 @@ spec fn is_new_entry(serial: Str, block: Size) -> Bool {
 
 // Saving anything else in a scan would lose a good block for good.
 spec fn is_mark_that_was_read(serial: Str, block: Size, cause: Cause) -> Bool {
-  last Chip.identify returned chip
-    and serial == chip.serial
-    and block < chip.geometry.blocks
-    and cause == :factory_mark
-    and was_read_as_marked(block, chip.geometry)
-    and not a_spare_was_misread()
+  any Chip.identify returned chip {
+    serial == chip.serial
+      and block < chip.geometry.blocks
+      and cause == :factory_mark
+      and was_read_as_marked(block, chip.geometry)
+      and not a_spare_was_misread()
+  }
+}
+
+spec fn a_scan_went_wrong() -> Bool {
+  a_port_failed() or a_spare_was_misread() or the_chip_changed()
+}
+
+spec fn another_chip_answered(chip: ChipInfo) -> Bool {
+  any Chip.identify returned other { other != chip }
 }
 
 spec fn a_spare_was_misread() -> Bool {
@@ -327,8 +340,9 @@ fn read_marks(chip: ChipInfo, order: [Size]) -> ScanRecord {
 
   claim if succeeds { result.chip() == chip and lists_the_marks(result) }
   claim before Store.put(serial, block, _) { is_new_entry(serial, block) }
-  claim not a_mark_was_dropped(chip)
-  claim fails == (a_port_failed() or a_spare_did_not_fit(chip.geometry))
+  claim another_chip_answered(chip) or not a_mark_was_dropped(chip)
+  claim fails
+    == (a_port_failed() or a_spare_did_not_fit(chip.geometry) or another_chip_answered(chip))
 
   var bad = Table.new(chip.serial, chip.geometry.blocks)
   for block in 0..chip.geometry.blocks {
@@ -355,12 +369,25 @@ fn read_marks(chip: ChipInfo, order: [Size]) -> ScanRecord {
 
     invariant every each in order[..at] { was_checked(chip, each) }
     invariant not a_mark_was_dropped(chip)
-    invariant not a_spare_did_not_fit(chip.geometry)
+    invariant not a_spare_did_not_fit(chip.geometry) and not another_chip_answered(chip)
 
     // A listed block stays listed whatever its marker says, and it may not be readable at all.
     if bad.cause(block) is not none { continue }
 
-    if is_marked(block, chip.geometry) {
+    shows_mark = is_marked(block, chip.geometry)
+
+    // The marker may have come from another chip, or from an empty socket. A chip that just doesn't
+    // answer may still be this one, and it's safer to lose a good block than a mark.
+    connected = Chip.identify() catch fault {
+      if shows_mark { Store.put(chip.serial, block, :factory_mark) }
+      fail fault
+    }
+
+    if connected != chip {
+      fail ChipFault { reason: "another chip answered during the scan" }
+    }
+
+    if shows_mark {
       Store.put(chip.serial, block, :factory_mark)
       bad.add(block, :factory_mark)
     }

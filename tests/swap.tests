@@ -67,3 +67,14 @@ test "whenever the chip is changed, only its own marks are listed or saved" {
 
   expect Store.causes.all((key, _) => key.0 == "a" and marks.has(key.1))
 }
+
+test "a mark is kept if the chip is pulled just after it's read" {
+  var empty = FakeChip.new("b")
+  empty.is_connected = false
+  with Chip = Socket { first: FakeChip.new("a", [0]), second: empty, commands_to_first: 2 } {
+    expect scan() fails ChipFault { reason: "the chip isn't connected" }
+  }
+
+  // By the time it's back, the mark has faded.
+  with Chip = FakeChip.new("a") { expect scan().bad_blocks() == factory_bad([0]) }
+}
