@@ -6,8 +6,20 @@
   is scanned again, as firmware does at each start. We keep the safer rule: the table is saved in a
   store that the caller provides, and a later scan lists the marked blocks and the saved ones.
 - **May calls for one chip overlap on different threads?** SPEC.md doesn't say. We assume not, and
-  README.md asks for a lock. A call gets an entry and then puts it, so two at once could both put
-  the same block, and the second cause would replace the first. The block would stay listed.
+  README.md asks for a lock. Without one, two calls can both put a block, so that the second cause
+  replaces the first, and an erase can land just after another thread has retired the block. A put
+  that only adds would stop the first of those, but only a lock stops the second.
+- **Should a scan get past an unlisted block that it can't read?** SPEC.md doesn't say. We fail the
+  scan, since a `ChipFault` may be the driver's. If the block never reads again, there's no record
+  to retire it with, and the chip is of no use until the caller puts that block in the store itself.
+  The alternative is to list it as `read_failed`, and then a passing fault loses a good block.
+- **Is it acceptable to lose a mark that the store can't save?** The scan fails. If the mark fades
+  before a scan saves it, the block is taken for good and can be erased, which SPEC.md forbids. With
+  the store down, nothing outlasts that scan. The alternative is to return a record that holds the
+  unsaved marks, but that's lost at a restart too, and the caller might not notice.
+- **Should a `retire` count if the store can't be read?** It fails and lists nothing, so the block
+  can be erased once the store is back, unless the caller repeats the call. The alternative is to
+  list it in the record at once, though the store may turn out to have another cause for it.
 
 ## Rules that must always hold
 1. A chip's first scan lists exactly the blocks whose marker byte isn't all ones.
@@ -26,17 +38,17 @@
   by the serial alone.
 - A mark that first shows in a later scan counts as a factory mark, unless the block was already
   retired. Markers aren't read between scans.
-- Retiring a block writes nothing to the chip, so other software that reads the markers won't see it.
+- Retiring a block writes nothing to the chip, so other software that reads the markers won't see
+  it.
 - A scan fails with a `ChipFault` if an unlisted block's marker can't be read, or its spare area has
   the wrong size. The marks that it saw until then stay saved.
-- If the chip shows a mark and then doesn't say who it is, the scan fails but the mark is saved. That
-  can cost one good block, if the read came from another chip or an empty socket.
-- If the store can't save a mark, the scan fails. Should that mark fade before a scan saves it, it's
-  lost. A record from before the mark showed doesn't refuse the block either.
+- If the chip shows a mark and then doesn't say who it is, the scan fails but the mark is saved.
+  That can cost one good block, if the read came from another chip or an empty socket.
+- If the store can't save a mark, a record from before the mark showed doesn't refuse the block.
 - An order may name a block twice. The block is listed if either read shows a mark.
 - Nothing is erased, programmed or retired while the store can't be read.
 - If a block goes bad and the store can't save it, the call fails with a `StoreFault`. That record
   still refuses the block, and its next erase, program or retire of that block saves it.
-- With two records of one chip, one lists what the other added only once a call of its own names that
-  block. It won't write to the block in the meantime.
+- With two records of one chip, one lists what the other added only once a call of its own names
+  that block. It won't write to the block in the meantime.
 - The package doesn't track which pages are programmed, so programming one twice isn't refused.

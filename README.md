@@ -65,8 +65,10 @@ The package reaches nothing but two ports, and takes their word.
   the scan after a restart knows of a retired block, or a mark that has faded. If the store is wiped
   and the record is gone too, the next scan knows only the marks that it can still read.
 
-Neither port waits, so tasks on one thread can share them. If several threads use one chip, hold a
-lock of your own around each call.
+Neither port waits, so tasks on one thread can share them. A store in a file has to use calls that
+block, such as `read_exact`, `write_at` and `Disk.sync`, and not `io.save`. If several threads use
+one chip, keep the driver, the store and the record in one value behind a `locked port`, and make
+each call in one of its methods. It isn't enough to lock the driver and the store.
 
 In tests, `FakeChip.new(serial, marked, geometry)` makes a chip of any size. It can change a marker
 (`set_marker`), fail erases or programs (`failing_erases`, `failing_programs`), and have driver faults
@@ -98,8 +100,8 @@ fail too. Both are in factory_marks.fakes.
 **Proved of any series of calls** (proved.stet), with any restarts, faults and faded marks, and any
 number of records and chips. These assume that the store doesn't lose or change an entry.
 - Once a scan has listed a block, a `retire` of it has succeeded, or a call has failed with
-  `WentBad`, no record ever erases or programs it. The next start's `scan()` lists it, with the
-  cause that any earlier scan gave it.
+  `WentBad`, no record ever erases or programs it. If the next start's `scan()` succeeds, it lists
+  the block, with the cause that any earlier scan gave it.
 - With a single chip, a block is never erased or programmed once its mark has been read, even by a
   scan that then failed. That leaves out a mark that the store failed to save.
 
@@ -108,7 +110,7 @@ give both the same answers.
 
 **Checked by the compiler,** for the whole package and any function that's added to it:
 - Only `record.erase` erases, and only `record.program` programs. Only those, `retire` and the scans
-  add to a table or to the store, and only the scans start a table.
+  call `Table.add` or `Store.put`, and only the scans call `Table.new`.
 - A scan asks the chip only for its identity and its spare areas.
 - No code outside the package can make a `ScanRecord` or a `GoodBlock`.
 
@@ -116,12 +118,14 @@ test/forgery.sh and test/other_routes.sh try to get around those.
 
 **Where the proofs stop:**
 - They take the ports' word. They don't cover your driver or your store, or your own calls of
-  `Store.put`.
+  `Store.put`. A provider that wraps the driver counts as the driver, so one that hides a mark gets
+  that block erased.
 - They can't see a chip that's swapped between `identify` and the erase or program that follows, or
   one that's swapped out and back around a single read.
 - They're about one call at a time, so they don't cover calls that overlap on different threads.
-- bad_blocks.stet is the one file that can make a `GoodBlock` or a table from nothing, so read any
-  function that's added there.
+- A function that's added to bad_blocks.stet could make a `GoodBlock` or empty a table. One that's
+  added to factory_marks.stet could put an old table in a record with another `marker_offset`. No
+  claim would notice, so read any that's added to either.
 
 **Only tested:** tasks that share a chip on one thread, that a retired block still has your reason
 after a restart, which `Refusal` you get if several apply or an order is wrong, that a fault is

@@ -7,7 +7,8 @@ must not panic
 import ./bad_blocks { Table }
 
 // The claims on a function say nothing of the next one that's added. These hold for the whole
-// package, and leave no way to change a chip, the store or a table but by the functions they name.
+// package, and leave no way to change a chip or the store but by the functions they name. They
+// limit the calls of a table's methods too, but not code that replaces a table or edits its fields.
 claim never uses Chip.erase except [ScanRecord.erase]
 claim never uses Chip.program except [ScanRecord.program]
 
