@@ -48,19 +48,16 @@ fn any_marks() -> List<Size> {
   marks
 }
 
+fn either_scan() -> ScanRecord {
+  if each(false, true) { scan() } else { scan_in_order([2, 1, 0]) }
+}
+
 test "whenever the chip is changed, only its own marks are listed or saved" {
   marks = any_marks()
   first = FakeChip.new("a", marks, three_blocks)
   second = FakeChip.new("b", any_marks(), three_blocks)
   with Chip = Socket { first, second, commands_to_first: each(1..=8) } {
-    record: ScanRecord? = (if each(false, true) {
-      scan()
-    } else {
-      scan_in_order([2, 1, 0])
-    }) catch ChipFault(_) {
-      none
-    }
-
+    record: ScanRecord? = either_scan() catch ChipFault(_) { none }
     was_changed = Chip.commands > Chip.commands_to_first
     expect record?.bad_blocks() == if was_changed { none } else { factory_bad(marks) }
   }
