@@ -95,6 +95,17 @@ pub type Refusal =
 // The chip couldn't erase or program this block, which is now in the table.
 pub data WentBad { block: Size, reason: Reason }
 
+// Why a scan couldn't get past a block, with the reason that it was given.
+pub type Problem = | unreadable(ChipFault)
+
+// A scan stopped at this block. Only a scan makes one.
+pub type UnlistedBlock {
+  pub readonly chip: ChipInfo,
+  pub readonly block: Size,
+  pub readonly problem: Problem,
+}
+  claim @block < @chip.geometry.blocks
+
 Refusal is Shown {
   fn text(self) -> Text {
     match self {
@@ -112,6 +123,14 @@ Refusal is Shown {
 
 WentBad is Shown {
   fn text(self) -> Text { "block {@block} went bad: {@reason}" }
+}
+
+UnlistedBlock is Shown {
+  fn text(self) -> Text {
+    match @problem {
+      :unreadable(fault) => "block {@block} of chip {@chip.serial} couldn't be read: {fault.reason}"
+    }
+  }
 }
 
 ChipFault is Shown {
@@ -164,7 +183,7 @@ pub fn ScanRecord.bad_blocks(self) -> List<BadBlock> {
 
 // Reads every block's marker, and returns the chip's record once its marks are in the store. If the
 // chip was scanned before, the table also has all that was saved for it, and those aren't read.
-pub fn scan() -> ScanRecord fails ChipFault | StoreFault
+pub fn scan() -> ScanRecord fails UnlistedBlock | ChipFault | StoreFault
     uses Chip.identify, Chip.read_spare, Store {
   claim if succeeds { is_what_was_read(result) }
   claim before Store.put(serial, block, cause) {
@@ -176,7 +195,10 @@ pub fn scan() -> ScanRecord fails ChipFault | StoreFault
   claim before Chip.read_spare { reads_were_confirmed() and each_mark_was_offered() }
   claim before Store.put { reads_were_confirmed() }
   claim if succeeds { reads_were_confirmed() }
-  claim (fails ChipFault(_) or fails StoreFault(_)) == a_scan_went_wrong()
+  claim (fails UnlistedBlock(_) or fails ChipFault(_) or fails StoreFault(_)) == a_scan_went_wrong()
+  claim (fails UnlistedBlock(_)) == a_block_is_to_blame()
+  claim if fails UnlistedBlock(unlisted) { is_what_stopped_the_scan(unlisted) }
+  claim after Chip.read_spare failed _ { Chip.identify called }
   claim never uses Chip except [Chip.identify, Chip.read_spare]
 
   chip = Chip.identify()
@@ -185,7 +207,8 @@ pub fn scan() -> ScanRecord fails ChipFault | StoreFault
 
 // Scans the blocks in the given order, which has to name them all. A block that's named twice is
 // read again unless it's listed by then, so it's listed if either read shows a mark.
-pub fn scan_in_order(order: [Size]) -> ScanRecord fails Refusal | ChipFault | StoreFault
+pub fn scan_in_order(order: [Size]) -> ScanRecord
+    fails Refusal | UnlistedBlock | ChipFault | StoreFault
     uses Chip.identify, Chip.read_spare, Store {
   claim if succeeds { is_what_was_read(result) }
   claim before Store.put(serial, block, cause) {
@@ -197,7 +220,10 @@ pub fn scan_in_order(order: [Size]) -> ScanRecord fails Refusal | ChipFault | St
   claim before Chip.read_spare { reads_were_confirmed() and each_mark_was_offered() }
   claim before Store.put { reads_were_confirmed() }
   claim if succeeds { reads_were_confirmed() }
-  claim (fails ChipFault(_) or fails StoreFault(_)) == a_scan_went_wrong()
+  claim (fails UnlistedBlock(_) or fails ChipFault(_) or fails StoreFault(_)) == a_scan_went_wrong()
+  claim (fails UnlistedBlock(_)) == a_block_is_to_blame()
+  claim if fails UnlistedBlock(unlisted) { is_what_stopped_the_scan(unlisted) }
+  claim after Chip.read_spare failed _ { Chip.identify called }
   claim if fails Refusal(_) {
     any Chip.identify returned chip { not covers(order, chip.geometry.blocks) }
   }
@@ -293,6 +319,19 @@ spec fn is_mark_that_was_read(serial: Str, block: Size, cause: Cause) -> Bool {
 
 spec fn a_scan_went_wrong() -> Bool {
   a_port_failed() or a_spare_was_misread() or the_chip_changed()
+}
+
+// A read failed, though the chip never stopped answering as itself.
+spec fn a_block_is_to_blame() -> Bool {
+  Chip.read_spare failed _ and Chip.identify never failed and not the_chip_changed()
+}
+
+// It names the chip and the block that the trouble was with, and keeps the port's own fault.
+spec fn is_what_stopped_the_scan(unlisted: UnlistedBlock) -> Bool {
+  chip = unlisted.chip
+  Chip.identify returned chip and not the_chip_changed() and match unlisted.problem {
+    :unreadable(fault) => Chip.read_spare(unlisted.block, 0) failed fault
+  }
 }
 
 spec fn another_chip_answered(chip: ChipInfo) -> Bool {
