@@ -40,8 +40,9 @@
   retired. Markers aren't read between scans.
 - Retiring a block writes nothing to the chip, so other software that reads the markers won't see
   it.
-- A scan fails with a `ChipFault` if an unlisted block's marker can't be read, or its spare area has
-  the wrong size. The marks that it saw until then stay saved.
+- A scan stops at the first unlisted block that it can't read, or whose spare area has the wrong
+  size. The marks that it saw until then stay saved.
+- If a read fails and the chip has gone or changed, the scan's `ChipFault` is that read's.
 - If the chip shows a mark and then doesn't say who it is, the scan fails but the mark is saved.
   That can cost one good block, if the read came from another chip or an empty socket.
 - If the store can't save a mark, a record from before the mark showed doesn't refuse the block.

@@ -52,7 +52,8 @@ so you can move its data.
 |-|-|
 | `Refusal` | The call was turned down, as for `:wrong_chip` or `:bad_block(entry)`. The chip is as it was. |
 | `WentBad` | The chip reported that the erase or program failed. The block is now in the table. |
-| `ChipFault` | The driver couldn't carry out a command, or the chip changed during a scan. No block is retired for that. |
+| `UnlistedBlock` | A scan stopped at `block` of `chip`. Its `problem` is `:unreadable(fault)` if the read failed and the same chip still answered. |
+| `ChipFault` | The driver couldn't carry out a command, a spare area had the wrong size, or the chip changed during a scan. No block is retired for that. |
 | `StoreFault` | The store failed, so a change to the table may not be saved. Repeat the call. |
 
 ## What you provide

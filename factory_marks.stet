@@ -414,7 +414,7 @@ fn read_marks(chip: ChipInfo, order: [Size]) -> ScanRecord {
     // A listed block stays listed whatever its marker says, and it may not be readable at all.
     if bad.cause(block) is not none { continue }
 
-    shows_mark = is_marked(block, chip.geometry)
+    shows_mark = is_marked(chip, block)
 
     // The marker may have come from another chip, or from an empty socket. A chip that just doesn't
     // answer may still be this one, and it's safer to lose a good block than a mark.
@@ -436,8 +436,16 @@ fn read_marks(chip: ChipInfo, order: [Size]) -> ScanRecord {
   ScanRecord { findings: Issued(Findings { chip, bad }) }
 }
 
-fn is_marked(block: Size, geometry: Geometry) -> Bool {
-  spare = Chip.read_spare(block, 0)
+fn is_marked(chip: ChipInfo, block: Size) -> Bool {
+  proved require block < chip.geometry.blocks
+
+  geometry = chip.geometry
+  spare = Chip.read_spare(block, 0) catch fault {
+    // If the chip has gone or changed, the failed read says nothing about the block.
+    connected = Chip.identify() catch _ { fail fault }
+    if connected != chip { fail fault }
+    fail UnlistedBlock { chip, block, problem: :unreadable(fault) }
+  }
 
   // In an answer of another size, there's no telling which byte is the marker.
   if spare.size != geometry.spare_size {

@@ -1,6 +1,18 @@
-import factory_marks { BadBlock }
+import factory_marks { BadBlock, ScanRecord, UnlistedBlock }
 
 // The table of a chip that has just these factory marks.
 pub fn factory_bad(blocks: [Size]) -> List<BadBlock> {
   blocks.map(block => BadBlock { block, cause: :factory_mark })
+}
+
+// Scans a chip of 16 blocks, from the last one down if `is_backward`.
+pub fn scan_16(is_backward: Bool) -> ScanRecord {
+  if not is_backward { return factory_marks.scan() }
+  factory_marks.scan_in_order(List.filled_by(16, at => 15 - at))
+}
+
+// Makes such a scan, which has to fail naming a block, and returns that failure.
+pub fn failed_scan(is_backward: Bool = false) -> UnlistedBlock {
+  _ = scan_16(is_backward) catch UnlistedBlock(unlisted) { return unlisted }
+  panic("the scan should have failed")
 }

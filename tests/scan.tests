@@ -1,4 +1,6 @@
-import factory_marks { Chip, ChipFault, FakeChip, Geometry, scan, scan_in_order, small_geometry }
+import factory_marks {
+  Chip, ChipFault, FakeChip, Geometry, UnlistedBlock, scan, scan_in_order, small_geometry,
+}
 import ./helpers { factory_bad }
 
 with factory_marks
@@ -43,8 +45,9 @@ test "a scan reads each first page's spare area once, and no data" {
 }
 
 test "there's no record if a marker can't be read" {
-  Chip.unreadable.add(each(0, 9, 15))
-  expect scan() fails ChipFault { .. }
+  block = each(0, 9, 15)
+  Chip.unreadable.add(block)
+  expect scan() fails UnlistedBlock(unlisted) and unlisted.block == block
 }
 
 test "there's no record if a spare area has the wrong size" {

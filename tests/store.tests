@@ -1,5 +1,6 @@
 import factory_marks {
-  BadBlock, Chip, ChipFault, FakeChip, Geometry, Store, StoreFault, scan, small_geometry,
+  BadBlock, Chip, ChipFault, FakeChip, Geometry, Store, StoreFault, UnlistedBlock, scan,
+  small_geometry,
 }
 import ./helpers { factory_bad }
 
@@ -57,7 +58,7 @@ test "there's no record until the marks are saved" {
 
 test "a scan that's cut short keeps the marks that it saw" {
   Chip.unreadable.add(9)
-  expect scan() fails ChipFault { .. }
+  expect scan() fails UnlistedBlock { block: 9, .. }
   Chip.unreadable.clear()
   Chip.set_marker(3, 0xff)
   expect scan().bad_blocks() == [factory_entry]

@@ -4,7 +4,7 @@ import factory_marks {
   Chip, ChipFault, ChipInfo, FakeChip, Geometry, ScanRecord, Store, scan, scan_in_order,
   small_geometry,
 }
-import ./helpers { factory_bad }
+import ./helpers { factory_bad, scan_16 }
 
 with factory_marks
 
@@ -74,4 +74,33 @@ test "a mark is kept if the chip is pulled just after it's read" {
 
   // By the time it's back, the mark has faded.
   with Chip = FakeChip.new("a") { expect scan().bad_blocks() == factory_bad([0]) }
+}
+
+test "a block isn't blamed for a read that failed because the chip was pulled" {
+  var empty = FakeChip.new("a")
+  empty.is_connected = false
+
+  // The scan identifies the chip, and then gives two commands for each of blocks 0 to 6.
+  with Chip = Socket { first: FakeChip.new("a"), second: empty, commands_to_first: 15 } {
+    expect scan() fails ChipFault { reason: "the chip isn't connected" }
+  }
+
+  with Chip = FakeChip.new("a") { expect scan().bad_blocks() == [] }
+}
+
+test "a block isn't blamed for a failed read unless the same chip answers afterwards" {
+  var first = FakeChip.new("a")
+  var second = match each(0..3) {
+    0 => FakeChip.new("b")
+    1 => FakeChip.new("a", [], Geometry { ..small_geometry, marker_offset: 5 })
+    else => FakeChip.new("a")
+  }
+
+  second.is_connected = second.info != first.info
+  first.unreadable = Set.of([0, 15])
+  with Chip = Socket { first, second, commands_to_first: 2 } {
+    is_backward = each(false, true)
+    reason = "block {if is_backward { 15 } else { 0 }} can't be read"
+    expect scan_16(is_backward) fails ChipFault(fault) and fault.reason == reason
+  }
 }
