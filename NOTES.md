@@ -9,10 +9,6 @@
   README.md asks for a lock. Without one, two calls can both put a block, so that the second cause
   replaces the first, and an erase can land just after another thread has retired the block. A put
   that only adds would stop the first of those, but only a lock stops the second.
-- **Should a scan get past an unlisted block that it can't read?** SPEC.md doesn't say. We fail the
-  scan, since a `ChipFault` may be the driver's. If the block never reads again, there's no record
-  to retire it with, and the chip is of no use until the caller puts that block in the store itself.
-  The alternative is to list it as `read_failed`, and then a passing fault loses a good block.
 - **Is it acceptable to lose a mark that the store can't save?** The scan fails. If the mark fades
   before a scan saves it, the block is taken for good and can be erased, which SPEC.md forbids. With
   the store down, nothing outlasts that scan. The alternative is to return a record that holds the
@@ -28,10 +24,15 @@
 4. A factory-bad block is never erased, even when it later reads clean.
 5. A block that goes bad later joins the same table with its cause, and no block ever leaves it.
 6. The table from a scan doesn't depend on the order that the blocks were read in.
-7. A block is listed or saved only if it showed a mark, failed a write or was retired.
+7. A block is listed or saved only if it showed a mark, failed a write, was retired, or couldn't be
+   read and the firmware asked to list it.
 8. An entry in the store is never overwritten.
 9. A block that's in the store can't make a scan fail.
 10. A scan returns no record unless the same chip answered before and after each read.
+11. A scan never lists a block merely because it couldn't read it, and never returns a record with a
+    block that's neither listed nor read as clean.
+12. Listing a block without a record only adds that one block to that very chip's table. It changes
+    nothing on the chip, and allows no erase.
 
 ## Other rules
 - A chip is the record's own only if both its serial and its geometry are the same. The store goes

@@ -39,6 +39,7 @@ demo/main.stet is a whole program with a driver and a store of its own. To build
 |-|-|
 | `scan()` | Reads every block's marker, saves the marks, and returns a `ScanRecord`. Call it at each start. A later scan also lists the blocks that were saved for the chip, and doesn't read those. |
 | `scan_in_order(order)` | The same, in an order of yours that names every block. |
+| `unlisted.list()` | Saves the block that a failed scan named, with no record, as `read_failed`. It's refused if another chip is connected, and a saved block keeps its first cause. |
 | `record.erase(block)` | Erases a good block. |
 | `record.program(block, page, data, spare)` | Programs a page of a good block. `spare` is optional, and has to leave the marker all ones. |
 | `record.retire(block, reason)` | Adds a block to the table. A listed block keeps its first cause. |

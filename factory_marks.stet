@@ -15,6 +15,7 @@ claim never uses Chip.program except [ScanRecord.program]
 claim never uses Store.put except [
   scan,
   scan_in_order,
+  UnlistedBlock.list,
   ScanRecord.erase,
   ScanRecord.program,
   ScanRecord.retire,
@@ -98,7 +99,8 @@ pub data WentBad { block: Size, reason: Reason }
 // Why a scan couldn't get past a block, with the reason that it was given.
 pub type Problem = | unreadable(ChipFault)
 
-// A scan stopped at this block. Only a scan makes one.
+// A scan stopped at this block, which `list` can add to the chip's table. Only a scan makes one, so
+// there's no listing any other block without a record.
 pub type UnlistedBlock {
   pub readonly chip: ChipInfo,
   pub readonly block: Size,
@@ -453,6 +455,37 @@ fn is_marked(chip: ChipInfo, block: Size) -> Bool {
   }
 
   spare[geometry.marker_offset] != 0xff
+}
+
+// Saves the block in its chip's table, so that the next scan gets past it. One that's already saved
+// keeps its first cause. If this fails, it can be repeated.
+pub fn UnlistedBlock.list(self) fails Refusal | ChipFault | StoreFault uses Chip.identify, Store {
+  spec chip = @chip
+
+  claim before Store.put(serial, block, cause) {
+    last Chip.identify returned chip
+      and serial == chip.serial
+      and block == @block
+      and is_new_entry(serial, block)
+      and cause == :retired(:read_failed)
+  }
+
+  claim if succeeds {
+    last Chip.identify returned chip
+      and (Store.get(chip.serial, @block) returned some(_)
+        or Store.put(chip.serial, @block) returned _)
+  }
+
+  claim (fails Refusal(_)) == another_chip_answered(chip)
+  claim if fails Refusal(refusal) { refusal == :wrong_chip and Store.get never called }
+  claim (fails ChipFault(_)) == (Chip.identify failed _)
+  claim (fails StoreFault(_)) == (Store.get failed _ or Store.put failed _)
+  claim never uses Chip except [Chip.identify]
+
+  if Chip.identify() != @chip { fail Refusal.wrong_chip }
+  if Store.get(@chip.serial, @block) is none {
+    Store.put(@chip.serial, @block, :retired(:read_failed))
+  }
 }
 
 // Erases a good block. If the chip reports a failure, the block is retired.

@@ -1,5 +1,5 @@
 #!/bin/sh
-# A program that forges a scan record, or erases without one, mustn't build.
+# A program that forges a scan's record or its failure, or erases without a record, mustn't build.
 set -e
 
 mkdir -p tmp
@@ -7,7 +7,7 @@ program=tmp/forgery.stet
 
 # Builds a program whose main has the given body, and prints what the compiler said.
 build() {
-  printf '%s\n' 'import json' 'import factory_marks { Chip, GoodBlock, ScanRecord }' \
+  printf '%s\n' 'import json' 'import factory_marks { Chip, GoodBlock, ScanRecord, UnlistedBlock }' \
     "fn main() { $1 }" > $program
   stet build $program --dev -o tmp/forgery 2>&1
 }
@@ -31,5 +31,14 @@ refused not-public '_ = factory_marks.Issued(1)'
 refused unmet-trait '_ = json.decode<ScanRecord>("")'
 refused not-yours '_ = Chip.erase(GoodBlock { block: 3 })'
 refused not-yours '_ = Chip.program(GoodBlock { block: 3 }, 0, "x", "")'
+refused private-field '_ = factory_marks.scan() catch UnlistedBlock(named) {
+  UnlistedBlock { ..named, block: 0 }.list()
+}'
+refused private-field '_ = factory_marks.scan() catch UnlistedBlock(named) {
+  var other = named
+  other.block = 0
+  other.list()
+}'
+refused unmet-trait '_ = json.decode<UnlistedBlock>("")'
 
 rm $program

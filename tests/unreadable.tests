@@ -1,7 +1,9 @@
 // A scan meets a block that isn't listed, and can't read it.
 
-import factory_marks { Chip, ChipFault, FakeChip, Store, scan }
-import ./helpers { failed_scan }
+import factory_marks {
+  BadBlock, Chip, ChipFault, FakeChip, Geometry, Store, StoreFault, scan, small_geometry,
+}
+import ./helpers { failed_scan, scan_16 }
 
 with factory_marks
 with Chip = FakeChip.new("a")
@@ -25,4 +27,83 @@ test "a read fault that passes costs no block" {
   var record = scan()
   expect record.bad_blocks() == []
   expect record.erase(5) succeeds
+}
+
+fn unreadable_entry(block: Size) -> BadBlock { BadBlock { block, cause: :retired(:read_failed) } }
+
+test "a scan in either order gets past the blocks that are listed as unreadable"
+    with Chip = FakeChip.new("a", [3, 9]) {
+  Chip.unreadable = Set.of([5, 12])
+  is_backward = each(false, true)
+
+  first = failed_scan(is_backward)
+  expect first.chip.serial == "a" and first.problem is :unreadable(_)
+  expect first.block == if is_backward { 12 } else { 5 }
+  expect Store.causes.keys().map(key => key.1) == if is_backward { [] } else { [3] }
+  first.list()
+
+  second = failed_scan(is_backward)
+  expect second.block == if is_backward { 5 } else { 12 }
+  second.list()
+
+  var record = scan_16(is_backward)
+  expect record.bad_blocks() == [
+    BadBlock { block: 3, cause: :factory_mark },
+    unreadable_entry(5),
+    BadBlock { block: 9, cause: :factory_mark },
+    unreadable_entry(12),
+  ]
+  record.erase(4)
+  expect record.erase(5) fails :bad_block(unreadable_entry(5))
+  expect Chip.erased == [4] and Chip.program never called
+}
+
+test "a block is listed only while its own chip is connected, and only once" {
+  Chip.unreadable.add(5)
+  unlisted = failed_scan()
+  other = if each(true, false) {
+    FakeChip.new("b")
+  } else {
+    FakeChip.new("a", [], Geometry { ..small_geometry, blocks: 32 })
+  }
+
+  with Chip = take other { expect unlisted.list() fails :wrong_chip }
+  expect Store.causes.is_empty()
+
+  unlisted.list()
+  unlisted.list()
+  expect Store.put.calls.size == 1
+  expect scan().bad_blocks() == [unreadable_entry(5)]
+}
+
+test "listing a block can be repeated if the chip or the store fails" {
+  Chip.unreadable.add(5)
+  unlisted = failed_scan()
+  Chip.is_connected = false
+  expect unlisted.list() fails ChipFault { .. }
+  Chip.is_connected = true
+  if each(true, false) { Store.is_readable = false } else { Store.is_writable = false }
+  expect unlisted.list() fails StoreFault { .. }
+  expect Store.causes.is_empty()
+
+  Store.is_readable = true
+  Store.is_writable = true
+  unlisted.list()
+  expect scan().bad_blocks() == [unreadable_entry(5)]
+}
+
+test "a block that was saved since the scan failed keeps that cause" {
+  var record = scan()
+  Chip.unreadable.add(5)
+  unlisted = failed_scan()
+  record.retire(5, :worn_out)
+  unlisted.list()
+  expect scan().bad_blocks() == [BadBlock { block: 5, cause: :retired(:worn_out) }]
+}
+
+test "a record from before a block died refuses it once it's listed" {
+  var record = scan()
+  Chip.unreadable.add(5)
+  failed_scan().list()
+  expect record.erase(5) fails :bad_block(unreadable_entry(5))
 }
