@@ -1,11 +1,13 @@
 // Rules about several calls. Only tests call these functions, which are here for their claims.
 
-import ./factory_marks { Cause, Chip, ChipInfo, Reason, ScanRecord, Store, WentBad }
+import ./factory_marks { Cause, Chip, ChipInfo, Reason, ScanRecord, Store, UnlistedBlock, WentBad }
 
-// A call that firmware can make. A write or a retire starts with which of its records it uses.
+// A call that firmware can make. A write or a retire starts with which of its records it uses, and
+// `list` has which of its failed scans.
 pub type Step =
   | scan
   | scan_in_order(List<Size>)
+  | list(Size)
   | erase(Size, Size)
   | program(Size, Size, Size, List<u8>, List<u8>)
   | retire(Size, Size, Reason)
@@ -30,14 +32,14 @@ pub fn live(serial: Str, block: Size, take records: List<ScanRecord>, steps: [St
     }
   }
 
-  var held = records
+  var held = records, failures = List<UnlistedBlock>()
   for step in steps {
     invariant not was_found_bad(serial, block) or was_saved(serial, block)
     invariant every cause: Cause {
       not was_listed(serial, block, cause) or was_saved_as(serial, block, cause)
     }
 
-    take_step(edit held, step) catch _ {}
+    take_step(edit held, edit failures, step) catch _ {}
   }
 
   factory_marks.scan()
@@ -54,18 +56,19 @@ pub fn live_on_one_chip(
   claim before Chip.erase(target) { spares_the_mark(target.block, chip, block) }
   claim before Chip.program(target, _, _, _) { spares_the_mark(target.block, chip, block) }
 
-  var held = records
+  var held = records, failures = List<UnlistedBlock>()
   for step in steps {
     invariant not has_shown_mark(chip, block) or was_saved(chip.serial, block)
 
-    take_step(edit held, step) catch _ {}
+    take_step(edit held, edit failures, step) catch _ {}
   }
 }
 
-fn take_step(edit records: List<ScanRecord>, step: Step) {
+fn take_step(edit records: List<ScanRecord>, edit failures: List<UnlistedBlock>, step: Step) {
   match step {
     :scan => records.push(factory_marks.scan())
     :scan_in_order(order) => records.push(factory_marks.scan_in_order(order))
+    :list(at) => if failures.get(at) is some(unlisted) { unlisted.list() }
     :erase(at, block) => if edit records.get(at) is some(record) {
       record.erase(block) catch WentBad(_) { note_went_bad(record.chip().serial, block) }
     }
@@ -77,7 +80,12 @@ fn take_step(edit records: List<ScanRecord>, step: Step) {
     :retire(at, block, reason) => if edit records.get(at) is some(record) {
       record.retire(block, reason)
     }
-    :restart => records.clear()
+    :restart => {
+      records.clear()
+      failures.clear()
+    }
+  } catch UnlistedBlock(unlisted) {
+    failures.push(unlisted)
   }
 }
 
@@ -115,7 +123,12 @@ spec fn was_found_bad(serial: Str, block: Size) -> Bool {
     record.chip().serial == serial and named == block
   }
 
+  was_named_and_listed = any UnlistedBlock.list(unlisted) returned _ {
+    unlisted.chip.serial == serial and unlisted.block == block
+  }
+
   was_retired
+    or was_named_and_listed
     or note_went_bad(serial, block) called
     or any cause: Cause { was_listed(serial, block, cause) }
 }

@@ -52,6 +52,13 @@ test "a real life meets the claims' conditions" (more: List<Step>) with Store = 
     == [:retired(:worn_out), :factory_mark, :retired(:program_failed)]
 }
 
+test "a real life lists a block that its scan couldn't read" with Store = FakeStore {} {
+  record = scan()
+  Chip.unreadable.add(2)
+  expect live_with(record, 2, [:scan, :list(0), :erase(0, 2)]).cause(2) == :retired(:read_failed)
+  expect Chip.erased == []
+}
+
 fn live_on_one_chip_with(take record: ScanRecord, chip: ChipInfo) {
   tested claim store_remembers("a", 1) and has_shown_mark(chip, 1)
 

@@ -2,7 +2,7 @@
 
 import factory_marks {
   BadBlock, Cause, Chip, ChipFault, ChipInfo, FakeChip, FakeStore, Geometry, GoodBlock, Reason,
-  Store, StoreFault, scan, small_geometry,
+  Store, StoreFault, UnlistedBlock, scan, small_geometry,
 }
 import tasks
 
@@ -63,4 +63,23 @@ test "tasks that scan, retire and erase at the same time agree on one table" {
   record = scan()
   expect record.cause(1) == :factory_mark
   expect causes.all(cause => cause is some(:retired(_)) and cause == record.cause(2))
+}
+
+// Lists the block that its first scan names, unless another task has already.
+fn recover() -> List<BadBlock> {
+  record = scan() catch UnlistedBlock(unlisted) {
+    _ = tasks.sleep(1ms)
+    unlisted.list()
+    scan()
+  }
+
+  record.bad_blocks()
+}
+
+test "tasks that list the same block at the same time save it once" {
+  Chip.chip.unreadable.add(2)
+  tables = simulate(only: [], () => tasks.map([0, 1, 2], _ => recover()))
+  expect Store.saved == [1, 2]
+  expect scan().cause(2) == :retired(:read_failed)
+  expect tables == List.filled(3, scan().bad_blocks())
 }

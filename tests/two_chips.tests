@@ -3,7 +3,7 @@
 
 import factory_marks {
   Cause, Chip, FakeChip, FakeStore, Geometry, GoodBlock, Reason, ScanRecord, Store, StoreFault,
-  WentBad, scan, scan_in_order, small_geometry,
+  UnlistedBlock, WentBad, scan, scan_in_order, small_geometry,
 }
 
 type Health = sound | unreadable | loses_puts | keeps_puts_but_fails
@@ -36,6 +36,7 @@ type Holder = boot_loader | file_system
 type Step =
   | scan(Holder)
   | scan_backward(Holder)
+  | list
   | erase(Holder, Spot)
   | program(Holder, Spot)
   | retire(Holder, Spot, Reason)
@@ -53,6 +54,7 @@ type Socket {
   suspect: Set<Size> = Set(),         // There has been some reason to list the block.
   reported: Set<Size> = Set(),        // A call has said that it's in the table.
   scanned: Map<Size, Cause> = Map(),  // The first cause that a scan gave it.
+  unlisted: UnlistedBlock? = none,    // The last block that a failed scan named.
 }
 
 fn Socket.new(serial: Text, part: Part, spots: [Size]) -> Socket {
@@ -82,9 +84,16 @@ fn Socket.scan(edit self, is_backward: Bool, is_store_sound: Bool) -> ScanRecord
     List.filled_by(@chip.info.geometry.blocks, at => @chip.info.geometry.blocks - 1 - at)
   record = with Chip = edit @chip {
     if is_backward { scan_in_order(order) } else { scan() }
-  } catch _ {
-    // A block that's known to be bad is no excuse.
-    expect not is_store_sound or not @reported.has_all(@chip.unreadable)
+  } catch failure {
+    if failure is UnlistedBlock(unlisted) {
+      // A block that's known to be bad is no excuse.
+      expect unlisted.chip == @chip.info and not @reported.has(unlisted.block)
+      expect @chip.unreadable.has(unlisted.block)
+      @unlisted = unlisted
+    } else {
+      expect not is_store_sound
+    }
+
     return none
   }
 
@@ -96,6 +105,18 @@ fn Socket.scan(edit self, is_backward: Bool, is_store_sound: Bool) -> ScanRecord
   }
 
   record
+}
+
+fn Socket.list(edit self, unlisted: UnlistedBlock, is_store_sound: Bool) {
+  is_allowed = unlisted.chip == @chip.info
+  if is_allowed { @suspect.add(unlisted.block) }
+  with Chip = edit @chip { unlisted.list() } catch _ {
+    expect not (is_allowed and is_store_sound)
+    return
+  }
+
+  expect is_allowed
+  @reported.add(unlisted.block)
 }
 
 fn Socket.write(
@@ -182,6 +203,7 @@ test "no bad block is written, and no good one is lost" (
   }
 
   for step in steps {
+    named = sockets.filter_map(socket => socket.unlisted)
     edit socket = sockets[connected]
     is_sound = Store.health == :sound
     match step {
@@ -190,6 +212,7 @@ test "no bad block is written, and no good one is lost" (
           records[Int(holder)] = record
         }
       }
+      :list => for unlisted in named { socket.list(unlisted, is_sound) }
       :erase(holder, spot) | :program(holder, spot) => {
         socket.write(edit records[Int(holder)], spots[spot], step is :erase(_, _), is_sound)
       }
