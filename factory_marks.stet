@@ -97,7 +97,7 @@ pub type Refusal =
 pub data WentBad { block: Size, reason: Reason }
 
 // Why a scan couldn't get past a block, with the reason that it was given.
-pub type Problem = | unreadable(ChipFault)
+pub type Problem = unreadable(ChipFault) | mark_not_saved(StoreFault)
 
 // A scan stopped at this block, which `list` can add to the chip's table. Only a scan makes one, so
 // there's no listing any other block without a record.
@@ -131,6 +131,9 @@ UnlistedBlock is Shown {
   fn text(self) -> Text {
     match @problem {
       :unreadable(fault) => "block {@block} of chip {@chip.serial} couldn't be read: {fault.reason}"
+      :mark_not_saved(fault) => {
+        "block {@block} of chip {@chip.serial} has a mark that couldn't be saved: {fault.reason}"
+      }
     }
   }
 }
@@ -198,7 +201,7 @@ pub fn scan() -> ScanRecord fails UnlistedBlock | ChipFault | StoreFault
   claim before Store.put { reads_were_confirmed() }
   claim if succeeds { reads_were_confirmed() }
   claim (fails UnlistedBlock(_) or fails ChipFault(_) or fails StoreFault(_)) == a_scan_went_wrong()
-  claim (fails UnlistedBlock(_)) == a_block_is_to_blame()
+  claim (fails UnlistedBlock(_)) == (a_block_is_to_blame() or Store.put failed _)
   claim if fails UnlistedBlock(unlisted) { is_what_stopped_the_scan(unlisted) }
   claim after Chip.read_spare failed _ { Chip.identify called }
   claim never uses Chip except [Chip.identify, Chip.read_spare]
@@ -223,7 +226,7 @@ pub fn scan_in_order(order: [Size]) -> ScanRecord
   claim before Store.put { reads_were_confirmed() }
   claim if succeeds { reads_were_confirmed() }
   claim (fails UnlistedBlock(_) or fails ChipFault(_) or fails StoreFault(_)) == a_scan_went_wrong()
-  claim (fails UnlistedBlock(_)) == a_block_is_to_blame()
+  claim (fails UnlistedBlock(_)) == (a_block_is_to_blame() or Store.put failed _)
   claim if fails UnlistedBlock(unlisted) { is_what_stopped_the_scan(unlisted) }
   claim after Chip.read_spare failed _ { Chip.identify called }
   claim if fails Refusal(_) {
@@ -333,6 +336,7 @@ spec fn is_what_stopped_the_scan(unlisted: UnlistedBlock) -> Bool {
   chip = unlisted.chip
   Chip.identify returned chip and not the_chip_changed() and match unlisted.problem {
     :unreadable(fault) => Chip.read_spare(unlisted.block, 0) failed fault
+    :mark_not_saved(fault) => Store.put(chip.serial, unlisted.block, :factory_mark) failed fault
   }
 }
 
@@ -467,7 +471,7 @@ pub fn UnlistedBlock.list(self) fails Refusal | ChipFault | StoreFault uses Chip
       and serial == chip.serial
       and block == @block
       and is_new_entry(serial, block)
-      and cause == :retired(:read_failed)
+      and cause == if @problem is :unreadable(_) { :retired(:read_failed) } else { :factory_mark }
   }
 
   claim if succeeds {

@@ -52,13 +52,17 @@ pub fn live_on_one_chip(
   take records: List<ScanRecord>,
   steps: [Step],
 ) {
-  // Once a block's mark has been read, even by a scan that then failed, it's never written.
+  // Once a block's mark has been read, even by a scan that then failed, it's never written,
+  // unless the firmware was told that the mark isn't saved, and hasn't had it listed.
   claim before Chip.erase(target) { spares_the_mark(target.block, chip, block) }
   claim before Chip.program(target, _, _, _) { spares_the_mark(target.block, chip, block) }
 
   var held = records, failures = List<UnlistedBlock>()
   for step in steps {
-    invariant not has_shown_mark(chip, block) or was_saved(chip.serial, block)
+    invariant not has_shown_mark(chip, block)
+      or was_saved(chip.serial, block)
+      or was_named_as_unsaved(chip, block)
+    invariant not was_listed_on_request(chip.serial, block) or was_saved(chip.serial, block)
 
     take_step(edit held, edit failures, step) catch _ {}
   }
@@ -85,12 +89,14 @@ fn take_step(edit records: List<ScanRecord>, edit failures: List<UnlistedBlock>,
       failures.clear()
     }
   } catch UnlistedBlock(unlisted) {
+    note_unlisted(unlisted)
     failures.push(unlisted)
   }
 }
 
-// The claims look back at this call.
+// The claims look back at these calls.
 fn note_went_bad(_serial: Str, _block: Size) {}
+fn note_unlisted(_unlisted: UnlistedBlock) {}
 
 spec fn is_harmless(written: Size, serial: Str, block: Size) -> Bool {
   is_elsewhere = written != block or last Chip.identify returned chip and chip.serial != serial
@@ -98,10 +104,13 @@ spec fn is_harmless(written: Size, serial: Str, block: Size) -> Bool {
 }
 
 spec fn spares_the_mark(written: Size, chip: ChipInfo, block: Size) -> Bool {
-  written != block or not store_remembers(chip.serial, block) or not has_shown_mark(chip, block)
+  was_ignored = was_named_as_unsaved(chip, block) and not was_listed_on_request(chip.serial, block)
+  written != block
+    or not store_remembers(chip.serial, block)
+    or not has_shown_mark(chip, block)
+    or was_ignored
 }
 
-// This leaves out a mark that the store failed to take, since nothing else outlasts that scan.
 spec fn has_shown_mark(chip: ChipInfo, block: Size) -> Bool {
   is_only_chip = every Chip.identify returned connected { connected == chip }
   is_marked = any Chip.read_spare(read_block, _) returned spare {
@@ -110,7 +119,19 @@ spec fn has_shown_mark(chip: ChipInfo, block: Size) -> Bool {
       and spare[chip.geometry.marker_offset] != 0xff
   }
 
-  is_only_chip and is_marked and Store.put(chip.serial, block) never failed
+  is_only_chip and is_marked
+}
+
+spec fn was_named_as_unsaved(chip: ChipInfo, block: Size) -> Bool {
+  any note_unlisted(unlisted) returned _ {
+    unlisted.chip == chip and unlisted.block == block and unlisted.problem is :mark_not_saved(_)
+  }
+}
+
+spec fn was_listed_on_request(serial: Str, block: Size) -> Bool {
+  any UnlistedBlock.list(unlisted) returned _ {
+    unlisted.chip.serial == serial and unlisted.block == block
+  }
 }
 
 spec fn has_block(record: ScanRecord, serial: Str, block: Size) -> Bool {
@@ -123,12 +144,8 @@ spec fn was_found_bad(serial: Str, block: Size) -> Bool {
     record.chip().serial == serial and named == block
   }
 
-  was_named_and_listed = any UnlistedBlock.list(unlisted) returned _ {
-    unlisted.chip.serial == serial and unlisted.block == block
-  }
-
   was_retired
-    or was_named_and_listed
+    or was_listed_on_request(serial, block)
     or note_went_bad(serial, block) called
     or any cause: Cause { was_listed(serial, block, cause) }
 }
