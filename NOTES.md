@@ -9,10 +9,6 @@
   README.md asks for a lock. Without one, two calls can both put a block, so that the second cause
   replaces the first, and an erase can land just after another thread has retired the block. A put
   that only adds would stop the first of those, but only a lock stops the second.
-- **Is it acceptable to lose a mark that the store can't save?** The scan fails. If the mark fades
-  before a scan saves it, the block is taken for good and can be erased, which SPEC.md forbids. With
-  the store down, nothing outlasts that scan. The alternative is to return a record that holds the
-  unsaved marks, but that's lost at a restart too, and the caller might not notice.
 - **Should a `retire` count if the store can't be read?** It fails and lists nothing, so the block
   can be erased once the store is back, unless the caller repeats the call. The alternative is to
   list it in the record at once, though the store may turn out to have another cause for it.
@@ -21,7 +17,8 @@
 1. A chip's first scan lists exactly the blocks whose marker byte isn't all ones.
 2. A scan reads only the spare area, and changes nothing on the chip.
 3. Nothing is erased without a scan record for that very chip, and only the package can make one.
-4. A factory-bad block is never erased, even when it later reads clean.
+4. A factory-bad block is never erased, even when it later reads clean. If a scan can't save a mark,
+   its failure names the block, and the firmware has to have that listed.
 5. A block that goes bad later joins the same table with its cause, and no block ever leaves it.
 6. The table from a scan doesn't depend on the order that the blocks were read in.
 7. A block is listed or saved only if it showed a mark, failed a write, was retired, or couldn't be
@@ -45,8 +42,10 @@
   size. The marks that it saw until then stay saved.
 - If a read fails and the chip has gone or changed, the scan's `ChipFault` is that read's.
 - If the chip shows a mark and then doesn't say who it is, the scan fails but the mark is saved.
+  If it can't be saved either, the scan names the block, and doesn't fail with the chip's fault.
   That can cost one good block, if the read came from another chip or an empty socket.
-- If the store can't save a mark, a record from before the mark showed doesn't refuse the block.
+- If the store can't save a mark, a record from before the mark showed doesn't refuse the block
+  until it has been listed.
 - An order may name a block twice. The block is listed if either read shows a mark.
 - Nothing is erased, programmed or retired while the store can't be read.
 - If a block goes bad and the store can't save it, the call fails with a `StoreFault`. That record

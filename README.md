@@ -39,7 +39,7 @@ demo/main.stet is a whole program with a driver and a store of its own. To build
 |-|-|
 | `scan()` | Reads every block's marker, saves the marks, and returns a `ScanRecord`. Call it at each start. A later scan also lists the blocks that were saved for the chip, and doesn't read those. |
 | `scan_in_order(order)` | The same, in an order of yours that names every block. |
-| `unlisted.list()` | Saves the block that a failed scan named, with no record, as `read_failed`. It's refused if another chip is connected, and a saved block keeps its first cause. |
+| `unlisted.list()` | Saves the block that a failed scan named, with no record: as `read_failed` if it was unreadable, or as a factory mark if its mark wasn't saved. It's refused if another chip is connected, and a saved block keeps its first cause. |
 | `record.erase(block)` | Erases a good block. |
 | `record.program(block, page, data, spare)` | Programs a page of a good block. `spare` is optional, and has to leave the marker all ones. |
 | `record.retire(block, reason)` | Adds a block to the table. A listed block keeps its first cause. |
@@ -53,7 +53,7 @@ so you can move its data.
 |-|-|
 | `Refusal` | The call was turned down, as for `:wrong_chip` or `:bad_block(entry)`. The chip is as it was. |
 | `WentBad` | The chip reported that the erase or program failed. The block is now in the table. |
-| `UnlistedBlock` | A scan stopped at `block` of `chip`. Its `problem` is `:unreadable(fault)` if the read failed and the same chip still answered. |
+| `UnlistedBlock` | A scan stopped at `block` of `chip`. Its `problem` is `:unreadable(fault)` if the read failed and the same chip still answered, or `:mark_not_saved(fault)` if the store couldn't save its mark. |
 | `ChipFault` | The driver couldn't carry out a command, a spare area had the wrong size, or the chip changed during a scan. No block is retired for that. |
 | `StoreFault` | The store failed, so a change to the table may not be saved. Repeat the call. |
 

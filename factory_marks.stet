@@ -204,6 +204,12 @@ pub fn scan() -> ScanRecord fails UnlistedBlock | ChipFault | StoreFault
   claim (fails UnlistedBlock(_)) == (a_block_is_to_blame() or Store.put failed _)
   claim if fails UnlistedBlock(unlisted) { is_what_stopped_the_scan(unlisted) }
   claim after Chip.read_spare failed _ { Chip.identify called }
+  claim every Store.put(_, block, _) failed _ {
+    fails UnlistedBlock(unlisted)
+      and unlisted.block == block
+      and unlisted.problem is :mark_not_saved(_)
+  }
+
   claim never uses Chip except [Chip.identify, Chip.read_spare]
 
   chip = Chip.identify()
@@ -229,6 +235,12 @@ pub fn scan_in_order(order: [Size]) -> ScanRecord
   claim (fails UnlistedBlock(_)) == (a_block_is_to_blame() or Store.put failed _)
   claim if fails UnlistedBlock(unlisted) { is_what_stopped_the_scan(unlisted) }
   claim after Chip.read_spare failed _ { Chip.identify called }
+  claim every Store.put(_, block, _) failed _ {
+    fails UnlistedBlock(unlisted)
+      and unlisted.block == block
+      and unlisted.problem is :mark_not_saved(_)
+  }
+
   claim if fails Refusal(_) {
     any Chip.identify returned chip { not covers(order, chip.geometry.blocks) }
   }
@@ -425,7 +437,7 @@ fn read_marks(chip: ChipInfo, order: [Size]) -> ScanRecord {
     // The marker may have come from another chip, or from an empty socket. A chip that just doesn't
     // answer may still be this one, and it's safer to lose a good block than a mark.
     connected = Chip.identify() catch fault {
-      if shows_mark { Store.put(chip.serial, block, :factory_mark) }
+      if shows_mark { save_mark(chip, block) }
       fail fault
     }
 
@@ -434,7 +446,7 @@ fn read_marks(chip: ChipInfo, order: [Size]) -> ScanRecord {
     }
 
     if shows_mark {
-      Store.put(chip.serial, block, :factory_mark)
+      save_mark(chip, block)
       bad.add(block, :factory_mark)
     }
   }
@@ -459,6 +471,15 @@ fn is_marked(chip: ChipInfo, block: Size) -> Bool {
   }
 
   spare[geometry.marker_offset] != 0xff
+}
+
+// The mark may fade before the next scan, and then this failure is all that's left of it.
+fn save_mark(chip: ChipInfo, block: Size) {
+  proved require block < chip.geometry.blocks
+
+  Store.put(chip.serial, block, :factory_mark) catch fault {
+    fail UnlistedBlock { chip, block, problem: :mark_not_saved(fault) }
+  }
 }
 
 // Saves the block in its chip's table, so that the next scan gets past it. One that's already saved
@@ -487,8 +508,11 @@ pub fn UnlistedBlock.list(self) fails Refusal | ChipFault | StoreFault uses Chip
   claim never uses Chip except [Chip.identify]
 
   if Chip.identify() != @chip { fail Refusal.wrong_chip }
-  if Store.get(@chip.serial, @block) is none {
-    Store.put(@chip.serial, @block, :retired(:read_failed))
+  if Store.get(@chip.serial, @block) is not none { return }
+
+  match @problem {
+    :unreadable(_) => Store.put(@chip.serial, @block, :retired(:read_failed))
+    :mark_not_saved(_) => Store.put(@chip.serial, @block, :factory_mark)
   }
 }
 

@@ -2,7 +2,7 @@
 // Each helper takes a record, which can't be generated, so that its claim is tried on the fakes
 // alone, and not on made-up answers.
 
-import ./factory_marks { FakeChip, FakeStore, Geometry, scan, small_geometry }
+import ./factory_marks { FakeChip, FakeStore, Geometry, StoreFault, scan, small_geometry }
 
 with Chip = FakeChip.new("a", [1], Geometry { ..small_geometry, blocks: 3 })
 
@@ -73,4 +73,21 @@ test "a real life on one chip meets the claims' conditions" with Store = FakeSto
 
   live_on_one_chip_with(record, Chip.info)
   expect Chip.erase never called and Chip.program.calls.size == 1
+}
+
+fn live_after_unsaved_mark(take record: ScanRecord, chip: ChipInfo) {
+  tested claim store_remembers("a", 1) and has_shown_mark(chip, 1)
+  tested claim was_named_as_unsaved(chip, 1) and was_listed_on_request("a", 1)
+
+  live_on_one_chip(chip, 1, [record], [:scan, :list(0), :erase(0, 1)])
+}
+
+test "a real life lists a mark that its scan couldn't save" with Store = FakeStore {} {
+  Chip.set_marker(1, 0xff)
+  record = scan()
+  Chip.set_marker(1, 0)
+  Store.put.answer_next(StoreFault { reason: "no answer" })
+
+  live_after_unsaved_mark(record, Chip.info)
+  expect Chip.erase never called
 }

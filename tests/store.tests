@@ -52,8 +52,13 @@ test "an older record doesn't write to what a newer one found bad" {
 }
 
 test "there's no record until the marks are saved" {
-  if each(true, false) { Store.is_readable = false } else { Store.is_writable = false }
-  expect scan() fails StoreFault { .. }
+  if each(true, false) {
+    Store.is_readable = false
+    expect scan() fails StoreFault { .. }
+  } else {
+    Store.is_writable = false
+    expect scan() fails UnlistedBlock { block: 3, problem: :mark_not_saved(_), .. }
+  }
 }
 
 test "a scan that's cut short keeps the marks that it saw" {

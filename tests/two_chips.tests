@@ -88,7 +88,11 @@ fn Socket.scan(edit self, is_backward: Bool, is_store_sound: Bool) -> ScanRecord
     if failure is UnlistedBlock(unlisted) {
       // A block that's known to be bad is no excuse.
       expect unlisted.chip == @chip.info and not @reported.has(unlisted.block)
-      expect @chip.unreadable.has(unlisted.block)
+      expect match unlisted.problem {
+        :unreadable(_) => @chip.unreadable.has(unlisted.block)
+        :mark_not_saved(_) => @marked.has(unlisted.block) and not is_store_sound
+      }
+
       @unlisted = unlisted
     } else {
       expect not is_store_sound

@@ -1,24 +1,37 @@
 // A scan reads a mark, and the store can't save it.
 
-import factory_marks { Chip, FakeChip, Store, UnlistedBlock, scan }
+import factory_marks { BadBlock, Chip, ChipFault, FakeChip, Store, StoreFault, scan }
+import ./helpers { factory_bad, failed_scan }
 
 with factory_marks
 with Chip = FakeChip.new("a", [3])
 
+const store_fault = StoreFault { reason: "the store can't be written" }
+
 test "a mark that the store failed to save can be listed after it has faded" {
   Store.is_writable = false
-  var named: UnlistedBlock? = none
-  {
-    _ = scan()
-  } catch failure {
-    if failure is UnlistedBlock(unlisted) { named = unlisted }
-  }
+  unlisted = failed_scan(each(false, true))
+  expect unlisted.chip == Chip.info and unlisted.block == 3
+  expect unlisted.problem == :mark_not_saved(store_fault)
+  expect "{unlisted}"
+    == "block 3 of chip a has a mark that couldn't be saved: the store can't be written"
 
   Chip.set_marker(3, 0xff)
+  expect unlisted.list() fails StoreFault { .. }
   Store.is_writable = true
-  if named is some(unlisted) { unlisted.list() }
+  unlisted.list()
 
   var record = scan()
-  record.erase(3) catch _ {}
+  expect record.bad_blocks() == factory_bad([3])
+  expect record.erase(3) fails :bad_block(BadBlock { block: 3, cause: :factory_mark })
   expect Chip.erased == []
+}
+
+test "a mark is named even if the chip stops answering just after it's read" {
+  // The scan identifies the chip at its start, and after each of blocks 0 to 2.
+  for _ in 0..4 { Chip.identify.answer_next(Chip.info) }
+  Chip.identify.answer_next(ChipFault { reason: "no answer" })
+  Store.is_writable = false
+  unlisted = failed_scan()
+  expect unlisted.block == 3 and unlisted.problem == :mark_not_saved(store_fault)
 }
