@@ -1,4 +1,4 @@
-import factory_marks { BadBlock, Chip, FakeChip, Reason, scan }
+import factory_marks { BadBlock, Chip, FakeChip, Reason, Store, StoreFault, scan }
 import ./helpers { factory_bad }
 
 with factory_marks
@@ -27,4 +27,35 @@ test "only a block of the record's own chip is retired" {
   expect record.retire(16, :worn_out) fails :no_such_block(16)
   with Chip = FakeChip.new("b") { expect record.retire(5, :worn_out) fails :wrong_chip }
   expect record.bad_blocks() == factory_bad([3])
+}
+
+const worn_entry = BadBlock { block: 6, cause: :retired(:worn_out) }
+
+test "a retire counts even if the store can't be read, and the next call saves it" {
+  var record = scan()
+  Store.is_readable = false
+  expect record.retire(6, :worn_out) fails StoreFault { .. }
+  expect record.cause(6) == :retired(:worn_out)
+
+  Store.is_readable = true
+  match each(0..3) {
+    0 => expect record.erase(6) fails :bad_block(worn_entry)
+    1 => expect record.program(6, 0, "x") fails :bad_block(worn_entry)
+    else => record.retire(6, :read_failed)
+  }
+
+  expect scan().bad_blocks() == factory_bad([3]) + [worn_entry]
+  expect Chip.erase never called and Chip.program never called
+}
+
+test "a record lists a block at once, though the store turns out to have another cause" {
+  var first = scan(), second = scan()
+  first.retire(6, :read_failed)
+  Store.is_readable = false
+  expect second.retire(6, :worn_out) fails StoreFault { .. }
+  expect second.bad_blocks() == factory_bad([3]) + [worn_entry]
+
+  Store.is_readable = true
+  expect second.erase(6) fails :bad_block(worn_entry)
+  expect scan().cause(6) == :retired(:read_failed)
 }
