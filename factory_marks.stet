@@ -639,9 +639,12 @@ pub fn ScanRecord.retire(edit self, block: Size, reason: Reason)
   claim if fails Refusal(refusal) { @bears_out(refusal, block) }
   claim (fails ChipFault(_) or fails StoreFault(_)) == a_port_failed()
 
-  // A good block gets the caller's reason once the store has said that it's new, even if the put
-  // fails.
-  claim if (old self).cause(block) is none and Store.get(@chip().serial, block) returned none {
+  // Once the chip has answered, the block is in the table, whatever the store does.
+  claim before Store.get { (old self).is_on_this_chip(block) }
+  claim if (old self).is_on_this_chip(block) { @cause(block) is not none }
+
+  // A good block gets the caller's reason, unless the store has shown another.
+  claim if (old self).is_on_this_chip(block) and not (old self).must_not_write(block) {
     @cause(block) == :retired(reason)
   } else {
     @learned_only_from_store(block, old self)

@@ -127,3 +127,36 @@ test "whatever goes wrong, a factory-bad block isn't erased" (
     expect record.cause(marked) == :factory_mark
   }
 }
+
+type Mishap =
+  | erase(Block)
+  | program(Block)
+  | retire(Block, Reason)
+  | store_is(Bool, Bool)
+  | wipe_store
+
+test "whatever the store does, a record doesn't write to a block that it was asked to retire" (
+  mishaps: List<Mishap>,
+) with Chip = FakeChip.new("a", [], four_blocks) {
+  var record = scan(), retired = Set<Size>()
+  for mishap in mishaps {
+    writes = Chip.erase.calls.size + Chip.program.calls.size
+    match mishap {
+      :erase(block) => record.erase(block) catch _ {}
+      :program(block) => record.program(block, 0, "x") catch _ {}
+      :retire(block, reason) => {
+        record.retire(block, reason) catch StoreFault(_) {}
+        retired.add(block)
+      }
+      :store_is(is_readable, is_writable) => {
+        Store.is_readable = is_readable
+        Store.is_writable = is_writable
+      }
+      :wipe_store => Store.causes.clear()
+    }
+
+    if mishap is :erase(block) | :program(block) and retired.has(block) {
+      expect Chip.erase.calls.size + Chip.program.calls.size == writes
+    }
+  }
+}
