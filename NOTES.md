@@ -9,9 +9,6 @@
   README.md asks for a lock. Without one, two calls can both put a block, so that the second cause
   replaces the first, and an erase can land just after another thread has retired the block. A put
   that only adds would stop the first of those, but only a lock stops the second.
-- **Should a `retire` count if the store can't be read?** It fails and lists nothing, so the block
-  can be erased once the store is back, unless the caller repeats the call. The alternative is to
-  list it in the record at once, though the store may turn out to have another cause for it.
 
 ## Rules that must always hold
 1. A chip's first scan lists exactly the blocks whose marker byte isn't all ones.
@@ -30,6 +27,8 @@
     block that's neither listed nor read as clean.
 12. Listing a block without a record only adds that one block to that very chip's table. It changes
     nothing on the chip, and allows no erase.
+13. Once a record has been asked to retire a block of its own chip, and that chip has answered, the
+    record never erases or programs the block, whatever the store does.
 
 ## Other rules
 - A chip is the record's own only if both its serial and its geometry are the same. The store goes
@@ -47,9 +46,11 @@
 - If the store can't save a mark, a record from before the mark showed doesn't refuse the block
   until it has been listed.
 - An order may name a block twice. The block is listed if either read shows a mark.
-- Nothing is erased, programmed or retired while the store can't be read.
-- If a block goes bad and the store can't save it, the call fails with a `StoreFault`. That record
-  still refuses the block, and its next erase, program or retire of that block saves it.
+- Nothing is erased or programmed while the store can't be read.
+- If a block goes bad or is retired, and the store can't be read or written, the call fails with a
+  `StoreFault`. That record still lists the block, and its next erase, program or retire of that
+  block saves it. Until then, other records and scans don't know of it. If the store turns out to
+  have another cause, the store and the record each keep their own.
 - With two records of one chip, one lists what the other added only once a call of its own names
   that block. It won't write to the block in the meantime.
 - The package doesn't track which pages are programmed, so programming one twice isn't refused.

@@ -42,7 +42,7 @@ demo/main.stet is a whole program with a driver and a store of its own. To build
 | `unlisted.list()` | Saves the block that a failed scan named, with no record: as `read_failed` if it was unreadable, or as a factory mark if its mark wasn't saved. It's refused if another chip is connected, and a saved block keeps its first cause. |
 | `record.erase(block)` | Erases a good block. |
 | `record.program(block, page, data, spare)` | Programs a page of a good block. `spare` is optional, and has to leave the marker all ones. |
-| `record.retire(block, reason)` | Adds a block to the table. A listed block keeps its first cause. |
+| `record.retire(block, reason)` | Adds a block to the table. A listed block keeps its first cause. If the store fails, so does the call, but this record still refuses the block. |
 | `record.bad_blocks()`, `record.cause(block)` | The table, lowest block first, or one block's entry. |
 | `record.chip()` | The serial and geometry of the chip that was scanned. |
 

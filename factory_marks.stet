@@ -654,7 +654,12 @@ pub fn ScanRecord.retire(edit self, block: Size, reason: Reason)
   claim @differs_only_at(block, old self)
 
   @check_block(block)
-  @sync(block)
+  @sync(block) catch fault {
+    // This record has to refuse the block even so. Its next call that names the block saves it.
+    reveal @findings.bad.add(block, :retired(reason))
+    fail fault
+  }
+
   if @cause(block) is none { @add_retired(block, reason) }
 }
 
