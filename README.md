@@ -34,6 +34,44 @@ demo/main.stet is a whole program with a driver and a store of its own. To build
 
     stet build demo/main.stet -o tmp/demo && tmp/demo
 
+## At each start
+A scan fails with an `UnlistedBlock` if it can't read a block, or can't save a block's mark. You get
+no record, but you can have that block listed, and scan again. This loop recovers from both:
+
+```stet
+import flash/factory_marks { ScanRecord, UnlistedBlock }
+import tasks
+
+fn start_up() -> ScanRecord {
+  var retried = Set<Size>()
+  loop {
+    return factory_marks.scan() catch UnlistedBlock(unlisted) {
+      // A read fault may pass, so its block gets a second try. A mark may fade, so it doesn't.
+      may_pass = unlisted.problem is :unreadable(_) and retried.add(unlisted.block)
+      if not may_pass { keep_listing(unlisted) }
+      continue
+    }
+  }
+}
+
+// The failure may be all that's left of a mark, so this holds it until the block is listed.
+fn keep_listing(unlisted: UnlistedBlock) {
+  loop {
+    return unlisted.list() catch failure {
+      Log.line("can't list block {unlisted.block} yet: {failure}")
+      if tasks.sleep(1s) is not :woke { fail unlisted }
+      continue
+    }
+  }
+}
+```
+
+**An unsaved mark is still lost if it fades after the firmware drops the failure or loses power.**
+Its block is then taken for good, and can be erased. So list it before you scan again.
+
+A listed block never comes back. If your driver can fail every read while `identify` still works,
+this loop would list the whole chip, so check the driver's reason before you list a block.
+
 ## Calls
 | Call | What it does |
 |-|-|
