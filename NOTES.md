@@ -1,17 +1,8 @@
 # Notes
 
-## Open questions
-- **What should a second scan of a chip list?** SPEC.md says that a scan lists exactly the marked
-  blocks, and that a factory-bad block is never erased. Both can't hold if a mark fades and the chip
-  is scanned again, as firmware does at each start. We keep the safer rule: the table is saved in a
-  store that the caller provides, and a later scan lists the marked blocks and the saved ones.
-- **May calls for one chip overlap on different threads?** SPEC.md doesn't say. We assume not, and
-  README.md asks for a lock. Without one, two calls can both put a block, so that the second cause
-  replaces the first, and an erase can land just after another thread has retired the block. A put
-  that only adds would stop the first of those, but only a lock stops the second.
-
 ## Rules that must always hold
-1. A chip's first scan lists exactly the blocks whose marker byte isn't all ones.
+1. A chip's first scan lists exactly the blocks whose marker byte isn't all ones. A later scan lists
+   the marked blocks and the saved ones.
 2. A scan reads only the spare area, and changes nothing on the chip.
 3. Nothing is erased without a scan record for that very chip, and only the package can make one.
 4. A factory-bad block is never erased, even when it later reads clean. If a scan can't save a mark,
@@ -29,6 +20,8 @@
     nothing on the chip, and allows no erase.
 13. Once a record has been asked to retire a block of its own chip, and that chip has answered, the
     record never erases or programs the block, whatever the store does.
+14. Callers that use one chip from several threads hold a lock around each call. The package takes
+    none, and the rules above depend on it.
 
 ## Other rules
 - A chip is the record's own only if both its serial and its geometry are the same. The store goes
