@@ -108,7 +108,8 @@ The package reaches nothing but two ports, and takes their word.
 Neither port waits, so tasks on one thread can share them. A store in a file has to use calls that
 block, such as `read_exact`, `write_at` and `Disk.sync`, and not `io.save`. If several threads use
 one chip, keep the driver, the store and the record in one value behind a `locked port`, and make
-each call in one of its methods. It isn't enough to lock the driver and the store.
+each call, even a scan or a `list`, in one of its methods. It isn't enough to lock the driver and
+the store.
 
 In tests, `FakeChip.new(serial, marked, geometry)` makes a chip of any size. It can change a marker
 (`set_marker`), fail erases or programs (`failing_erases`, `failing_programs`), and have driver faults
@@ -123,36 +124,44 @@ fail too. Both are in factory_marks.fakes.
 - After each read, a scan asks the chip who it is. If another chip answers, the scan fails and saves
   nothing more. Any other new mark is offered to the store before the scan reads on or fails, and no
   record is returned until each has been saved.
+- A scan fails with an `UnlistedBlock` just if a mark couldn't be saved, or a read failed and the
+  same chip still answered. It names that chip and that block, and keeps the store's or the driver's
+  fault. A scan never lists a block for being unreadable.
+- `list` saves only the block that its failure names, with the cause that goes with the problem, and
+  only if that chip has just identified itself. If it succeeds, the store has the block.
 - An erase or a program reaches the chip at most once, only for the block that you named, only if
   the chip has just identified itself as the record's, and only if neither the record nor the store
   lists the block.
 - A program passes on your bytes unchanged, and never one that would clear a bit of the marker.
-- A failed erase or program, or a `retire` that succeeds, leaves the block in the table, and a good
-  block gets that cause. No call removes a record's entry or changes its cause.
-- No good block is lost. A scan saves only the marks that it read. Any other call saves only the
+- An erase or a program that the chip fails leaves the block in the record, with that cause. So does
+  a `retire` once the record's chip has answered, whatever the store does, though a cause that the
+  record has or the store shows comes first. No call removes a record's entry or changes its cause.
+- No good block is lost. A scan saves only the marks that it read. A record's call saves only the
   block that you named, and only if you retired it, the chip failed it, or the record already had
   it. A record gains an entry only in those ways, or from the store.
 - An entry is put only once in a call, and only after the store has said that it has none.
 - A call fails only for one of the reasons above, so a good block isn't refused. It never hides a
   fault of the driver or the store. What a `WentBad` says is true, as is what a `Refusal` of an
-  erase, a program or a retire says. The package never panics, though it can run out of memory.
+  erase, a program, a retire or a `list` says. The package never panics, though it can run out of
+  memory.
 
 **Proved of any series of calls** (proved.stet), with any restarts, faults and faded marks, and any
 number of records and chips. These assume that the store doesn't lose or change an entry.
-- Once a scan has listed a block, a `retire` of it has succeeded, or a call has failed with
-  `WentBad`, no record ever erases or programs it. If the next start's `scan()` succeeds, it lists
-  the block, with the cause that any earlier scan gave it.
+- Once a scan has listed a block, a `retire` or a `list` of it has succeeded, or a call has failed
+  with `WentBad`, no record ever erases or programs it. If the next start's `scan()` succeeds, it
+  lists the block, with the cause that any earlier scan gave it.
 - With a single chip, a block is never erased or programmed once its mark has been read, even by a
-  scan that then failed. That leaves out a mark that the store failed to save.
+  scan that then failed. That leaves out a mark that a scan named as unsaved, until a `list` of it
+  succeeds.
 
 It's also proved that two scans give the same table in any two orders, if the chip and the store
 give both the same answers.
 
 **Checked by the compiler,** for the whole package and any function that's added to it:
 - Only `record.erase` erases, and only `record.program` programs. Only those, `retire` and the scans
-  call `Table.add` or `Store.put`, and only the scans call `Table.new`.
-- A scan asks the chip only for its identity and its spare areas.
-- No code outside the package can make a `ScanRecord` or a `GoodBlock`.
+  call `Table.add`, only they and `list` call `Store.put`, and only the scans call `Table.new`.
+- A scan asks the chip only for its identity and its spare areas, and `list` only for its identity.
+- No code outside the package can make a `ScanRecord`, a `GoodBlock` or an `UnlistedBlock`.
 
 test/forgery.sh and test/other_routes.sh try to get around those.
 
@@ -164,10 +173,10 @@ test/forgery.sh and test/other_routes.sh try to get around those.
   one that's swapped out and back around a single read.
 - They're about one call at a time, so they don't cover calls that overlap on different threads.
 - A function that's added to bad_blocks.stet could make a `GoodBlock` or empty a table. One that's
-  added to factory_marks.stet could put an old table in a record with another `marker_offset`. No
-  claim would notice, so read any that's added to either.
+  added to factory_marks.stet could put an old table in a record with another `marker_offset`, or
+  make an `UnlistedBlock` for any block. No claim would notice, so read any that's added to either.
 
 **Only tested:** tasks that share a chip on one thread, that a retired block still has your reason
 after a restart, which `Refusal` you get if several apply or an order is wrong, that a fault is
-blamed on the right port, that `scan_in_order` reads in your order, the messages, the fakes and the
-demo. Nothing has run on real hardware.
+blamed on the right port, that `scan_in_order` reads in your order, the start-up loop, the messages,
+the fakes and the demo. Nothing has run on real hardware.
