@@ -5,7 +5,7 @@ pub fn factory_bad(blocks: [Size]) -> List<BadBlock> {
   blocks.map(block => BadBlock { block, cause: :factory_mark })
 }
 
-// Scans a chip of 16 blocks, from the last one down if `is_backward`.
+// Scans the chip, or if `is_backward`, scans a chip of 16 blocks from the last one down.
 pub fn scan_16(is_backward: Bool) -> ScanRecord {
   if not is_backward { return factory_marks.scan() }
   factory_marks.scan_in_order(List.filled_by(16, at => 15 - at))

@@ -4,6 +4,7 @@ import factory_marks {
   BadBlock, Cause, Chip, ChipFault, FakeChip, Geometry, Reason, Refusal, ScanRecord, Store,
   StoreFault, WentBad, scan, small_geometry,
 }
+import ./helpers { failed_scan }
 
 with factory_marks
 
@@ -21,6 +22,7 @@ type Step =
   | restart(Holder)
   | fade(Block)
   | wear_out(Block)
+  | stop_reading(Block)
 
 type Model { bad: List<BadBlock> = [], worn: List<Block> = [], erased: List<Size> = [] }
 
@@ -85,6 +87,11 @@ test "the package agrees with a plain list" (markers: [u8?; 4], steps: List<Step
         Chip.failing_erases.add(block)
         Chip.failing_programs.add(block)
         model.worn.push(block)
+      }
+      :stop_reading(block) => {
+        Chip.unreadable.add(block)
+        if model.cause(block) is none { failed_scan().list() }
+        model.add(block, :retired(:read_failed))
       }
     }
 
