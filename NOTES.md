@@ -1,12 +1,19 @@
 # Notes
 
+## Open questions
+- Should a `ChipRecord` be the same type as a `ScanRecord`? It has the same calls, but it's a type
+  of its own. One type would make all firmware provide both a `Store` and a `Memory`.
+- Is a copy with the chip's serial but another geometry "made for another chip"? It's taken to be,
+  as a record would be. So a driver that changes the geometry it reports finds no table.
+
 ## Rules that must always hold
 1. A chip's first scan lists exactly the blocks whose marker byte isn't all ones. A later scan lists
    the marked blocks and the saved ones.
 2. A scan reads only the spare area, and changes nothing on the chip.
 3. Nothing is erased without a scan record for that very chip, and only the package can make one.
 4. A factory-bad block is never erased, even when it later reads clean. If a scan can't save a mark,
-   its failure names the block, and the firmware has to have that listed.
+   its failure names the block, and the firmware has to have that listed. If a start can't, the mark
+   is held in memory, where every record of the chip sees it.
 5. A block that goes bad later joins the same table with its cause, and no block ever leaves it.
 6. The table from a scan doesn't depend on the order that the blocks were read in.
 7. A block is listed or saved only if it showed a mark, failed a write, was retired, or couldn't be
@@ -21,7 +28,17 @@
 13. Once a record has been asked to retire a block of its own chip, and that chip has answered, the
     record never erases or programs the block, whatever the store does.
 14. Callers that use one chip from several threads hold a lock around each call. The package takes
-    none, and the rules above depend on it.
+    none, and the other rules depend on it.
+15. With the table on the chip, a power cut at any moment, or the loss of either copy, loses no
+    entry that was saved in both, and changes no cause. A cut alone never stops the next start, or
+    the next set-up if the first was unfinished.
+16. Saving the table writes only to that very chip's table blocks, never to a listed one, and never
+    before every block is listed or has read clean.
+17. The last whole copy is never erased. Writing a copy leaves the marker all ones, and programs no
+    page twice between erases.
+18. A `ChipRecord` never erases or programs a table block for the firmware.
+
+Rules 1 and 3 to 13 hold for a start too, with the chip's table and the memory as its store.
 
 ## Other rules
 - A chip is the record's own only if both its serial and its geometry are the same. The store goes
@@ -47,3 +64,25 @@
 - With two records of one chip, one lists what the other added only once a call of its own names
   that block. It won't write to the block in the meantime.
 - The package doesn't track which pages are programmed, so programming one twice isn't refused.
+
+## Other rules, with the table on the chip
+- A start reads every marker before it says that there's no table, or names a table block whose data
+  it couldn't read. So it holds the marks either way, and an unreadable marker is named first.
+- A data area of the wrong size counts as no copy. If there's no whole copy, and the block isn't
+  listed, the start fails with a `ChipFault`, and doesn't name the block.
+- A table block is refused as reserved even if it's listed. The wrong chip is refused before that.
+- The table is all the entries of all the whole copies, even one in a listed block. If they disagree
+  on a cause, two copies that are alike come first, then one in an unlisted block, then the longest.
+- A cause on the chip comes before one that's only held in memory.
+- Each copy is read back before the next is written. If it doesn't read back, another block is used,
+  and the first isn't listed. If there's no other, saving fails.
+- A whole copy in a good block is only erased while another good block has all its blocks. If that
+  leaves nowhere to write, saving fails.
+- A copy that can't be read is replaced in a readable block, if there is one. A save then erases any
+  old copy in a good block, and an unreadable block unless there are several.
+- A record that saves lists all that the chip and the memory have, and not only the block it named.
+- A record from an earlier start still saves after a later start has failed, and saves what's held.
+- What a record failed to save is held in memory, so other records and starts do know of it. It
+  doesn't count as a new mark or listing, so it can't fail a start.
+- Retiring a listed block fails if the table is down to one copy that can't be restored.
+- If both copies are lost while the firmware runs, the next save writes them again from memory.
