@@ -3,15 +3,24 @@
 // A chip that's small enough to print.
 pub const small_geometry = Geometry { blocks: 16, pages_per_block: 4, data_size: 32, spare_size: 8 }
 
+// How far an erase or a program gets before the power goes. Half an erase blanks every other byte
+// of the block, and half a program writes the first half of the data and of the spare bytes.
+pub type Progress = undone | half_done | done
+
+data PowerCut { writes_before: Size, progress: Progress }
+
 // Only the areas that aren't blank are kept, by block and page, so a large chip costs little.
 pub type FakeChip {
   pub readonly info: ChipInfo,
   pub is_connected: Bool = true,            // If it isn't, every command fails with a ChipFault.
   pub is_write_protected: Bool = false,     // If it is, every write fails with a ChipFault.
   pub unreadable: Set<Size> = Set(),        // Reading one of these blocks fails with a ChipFault.
+  pub unreadable_data: Set<Size> = Set(),   // The same, but their spare areas can still be read.
   pub failing_erases: Set<Size> = Set(),    // The chip reports that erasing one of these failed.
   pub failing_programs: Set<Size> = Set(),  // The same, for programming a page of one.
   pub readonly erased: List<Size> = [],     // The block of each erase so far, even one that failed.
+  pub readonly has_power: Bool = true,      // If it hasn't, every command fails with a ChipFault.
+  power_cut: PowerCut? = none,
   data_areas: Map<(Size, Size), List<u8>> = Map(),
   spare_areas: Map<(Size, Size), List<u8>> = Map(),
 }
@@ -37,6 +46,23 @@ pub fn FakeChip.set_spare_byte(edit self, block: Size, page: Size, offset: Size,
   @spare_areas.get_or_insert((block, page), blank(@info.geometry.spare_size))[offset] = value
 }
 
+pub fn FakeChip.set_data_byte(edit self, block: Size, page: Size, offset: Size, value: u8) {
+  @check_address(block, page)
+  @data_areas.get_or_insert((block, page), blank(@info.geometry.data_size))[offset] = value
+}
+
+// Lets this many more erases and programs through, and cuts the power in the next. That one fails
+// with a ChipFault however far it gets, as does every command until `restore_power`.
+pub fn FakeChip.cut_power(edit self, writes_before: Size, progress: Progress) {
+  @power_cut = PowerCut { writes_before, progress }
+}
+
+// Brings the chip back as the cut left it, or calls off a cut that hasn't come yet.
+pub fn FakeChip.restore_power(edit self) {
+  @has_power = true
+  @power_cut = none
+}
+
 pub FakeChip is Chip {
   fn identify(self) -> ChipInfo {
     @check_connected()
@@ -45,6 +71,10 @@ pub FakeChip is Chip {
 
   fn read_data(self, block: Size, page: Size) -> List<u8> {
     @check_readable(block, page)
+    if @unreadable_data.has(block) {
+      fail ChipFault { reason: "block {block}'s data can't be read" }
+    }
+
     @data_areas.get((block, page)) else blank(@info.geometry.data_size)
   }
 
@@ -57,29 +87,54 @@ pub FakeChip is Chip {
   fn erase(edit self, target: GoodBlock) -> Chip.erase {
     @check_writable(target.block, 0)
     @erased.push(target.block)
-    if @failing_erases.has(target.block) { return :failed }
-
-    for page in 0..@info.geometry.pages_per_block {
-      _ = @data_areas.swap_remove((target.block, page))
-      _ = @spare_areas.swap_remove((target.block, page))
+    progress = @begin_write()
+    is_failing = @failing_erases.has(target.block)
+    if not is_failing {
+      for page in 0..@info.geometry.pages_per_block {
+        erase_area(edit @data_areas, (target.block, page), progress)
+        erase_area(edit @spare_areas, (target.block, page), progress)
+      }
     }
 
-    :done
+    @check_connected()
+    if is_failing { :failed } else { :done }
   }
 
   fn program(edit self, target: GoodBlock, page: Size, data: [u8], spare: [u8]) -> Chip.program {
     @check_writable(target.block, page)
-    if @failing_programs.has(target.block) { return :failed }
+    progress = @begin_write()
+    is_failing = @failing_programs.has(target.block)
+    if not is_failing {
+      address = (target.block, page)
+      geometry = @info.geometry
+      clear_bits(edit @data_areas.get_or_insert(address, blank(geometry.data_size)), data, progress)
+      clear_bits(
+        edit @spare_areas.get_or_insert(address, blank(geometry.spare_size)),
+        spare,
+        progress,
+      )
+    }
 
-    address = (target.block, page)
-    clear_bits(edit @data_areas.get_or_insert(address, blank(@info.geometry.data_size)), data)
-    clear_bits(edit @spare_areas.get_or_insert(address, blank(@info.geometry.spare_size)), spare)
-    :done
+    @check_connected()
+    if is_failing { :failed } else { :done }
   }
+}
+
+// Counts a write toward the power cut, and returns how far it gets.
+fn FakeChip.begin_write(edit self) -> Progress {
+  cut = @power_cut else return :done
+  if cut.writes_before > 0 {
+    @power_cut = PowerCut { ..cut, writes_before: cut.writes_before - 1 }
+    return :done
+  }
+
+  @has_power = false
+  cut.progress
 }
 
 fn FakeChip.check_connected(self) {
   if not @is_connected { fail ChipFault { reason: "the chip isn't connected" } }
+  if not @has_power { fail ChipFault { reason: "the chip has lost power" } }
 }
 
 fn FakeChip.check_writable(self, block: Size, page: Size) {
@@ -100,9 +155,25 @@ fn FakeChip.check_address(self, block: Size, page: Size) {
   }
 }
 
+fn erase_area(edit areas: Map<(Size, Size), List<u8>>, address: (Size, Size), progress: Progress) {
+  match progress {
+    :undone => {}
+    :half_done => if edit areas.get(address) is some(area) {
+      for at in 0..area.size by 2 { area[at] = 0xff }
+    }
+    :done => _ = areas.swap_remove(address)
+  }
+}
+
 // Programming only turns ones into zeros. It takes an erase to turn them back.
-fn clear_bits(edit area: List<u8>, bytes: [u8]) {
-  for at, byte in bytes { area[at] &= byte }
+fn clear_bits(edit area: List<u8>, bytes: [u8], progress: Progress) {
+  written = match progress {
+    :undone => 0
+    :half_done => bytes.size / 2
+    :done => bytes.size
+  }
+
+  for at, byte in bytes[..written] { area[at] &= byte }
 }
 
 fn blank(size: Size) -> List<u8> { List.filled(size, u8(0xff)) }
