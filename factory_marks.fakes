@@ -36,6 +36,9 @@ pub fn FakeChip.new(
   chip
 }
 
+// Returns a separate chip in the same state, on which a test can try something out.
+pub fn FakeChip.snapshot(self) -> FakeChip { self }
+
 // Sets a block's marker to any value. With 0xff, a mark fades and the block reads clean.
 pub fn FakeChip.set_marker(edit self, block: Size, marker: u8) {
   @set_spare_byte(block, 0, @info.geometry.marker_offset, marker)
@@ -198,6 +201,7 @@ pub FakeStore is Store {
   }
 }
 
-// A test that says `with factory_marks` gets an empty store and a chip with no marks. It can
-// provide its own in place of either.
+// A test that says `with factory_marks` gets an empty store, an empty memory and a chip with no
+// marks. It can provide its own in place of any of them.
 with Chip = replaceable(FakeChip.new("fake-chip")), Store = replaceable(FakeStore {})
+with Memory = replaceable(Ram.new())

@@ -4,17 +4,22 @@ pub module
 
 must not panic
 
+part memory, on_chip, saving
+
 import ./bad_blocks { Table }
+import ./copy_format
+import ./table_blocks { Content, TableBlock }
 
 // The claims on a function say nothing of the next one that's added. These hold for the whole
 // package, and leave no way to change a chip or the store but by the functions they name. They
 // limit the calls of a table's methods too, but not code that replaces a table or edits its fields.
-claim never uses Chip.erase except [ScanRecord.erase]
-claim never uses Chip.program except [ScanRecord.program]
+claim never uses Chip.erase except [ScanRecord.erase, ScanRecord.save]
+claim never uses Chip.program except [ScanRecord.program, ScanRecord.save]
 
 claim never uses Store.put except [
   scan,
   scan_in_order,
+  start,
   UnlistedBlock.list,
   ScanRecord.erase,
   ScanRecord.program,
@@ -24,16 +29,18 @@ claim never uses Store.put except [
 claim never uses Table.add except [
   scan,
   scan_in_order,
+  start,
   ScanRecord.erase,
   ScanRecord.program,
   ScanRecord.retire,
+  ScanRecord.save,
 ]
 
 // With a GoodBlock, a caller could give the driver an erase of its own.
-claim never uses Table.good_block except [ScanRecord.erase, ScanRecord.program]
+claim never uses Table.good_block except [ScanRecord.erase, ScanRecord.program, ScanRecord.save]
 
 // A record needs a table, so there's no making a blank one.
-claim never uses Table.new except [scan, scan_in_order]
+claim never uses Table.new except [scan, scan_in_order, start]
 
 pub type Reason = bad_blocks.Reason
 pub type Cause = bad_blocks.Cause
@@ -92,6 +99,8 @@ pub type Refusal =
   | spare_too_long
   | overwrites_marker
   | left_out_of_order(Size)
+  | too_few_blocks
+  | no_table
 
 // The chip couldn't erase or program this block, which is now in the table.
 pub data WentBad { block: Size, reason: Reason }
@@ -119,6 +128,8 @@ Refusal is Shown {
       :spare_too_long => "the spare bytes don't fit in a page's spare area"
       :overwrites_marker => "the marker byte of a block's first page has to stay all ones"
       :left_out_of_order(block) => "the scan's order leaves out block {block}"
+      :too_few_blocks => "the chip has fewer than the four blocks that its table needs"
+      :no_table => "the chip has no bad-block table"
     }
   }
 }

@@ -7,7 +7,7 @@ trap 'rm -r "$copy"' EXIT
 
 # Adds the given code to a copy of the package, and prints what the compiler said.
 check_with() {
-  cp package.stet bad_blocks.stet factory_marks.stet "$copy"
+  cp ./*.stet "$copy"
   printf '\n%s\n' "$1" >> "$copy/factory_marks.stet"
   (cd "$copy" && stet check 2>&1)
 }

@@ -1,0 +1,60 @@
+// The way to start for a board that has no lasting memory but the chip itself.
+
+part of factory_marks
+
+// The record of a chip that keeps its own table. It has a ScanRecord's calls, which need no store.
+pub type ChipRecord { scanned: ScanRecord }
+  claim @scanned.chip().geometry.blocks >= table_block_count
+
+// Reads the chip's saved table and its markers, saves anything new, and returns the chip's record.
+// A chip with no table is refused, unless `set_up` allows its table blocks to be written over.
+pub fn start(set_up: Bool = false) -> ChipRecord
+    fails Refusal | UnlistedBlock | ChipFault | StoreFault uses Chip, Memory {
+  chip = Chip.identify()
+  if chip.geometry.blocks < table_block_count { fail Refusal.too_few_blocks }
+
+  found = load_table(chip)
+  var scanned = with Store = MemoryStore { chip, standing: :found_by_start } {
+    read_marks(chip, List.filled_by(chip.geometry.blocks, block => block))
+  }
+
+  has_table = found.any(one => one.is_whole())
+  if not has_table {
+    check_for_unread_table(scanned, found)
+    if not set_up { fail Refusal.no_table }
+  }
+
+  has_news = Memory.entries(chip).any((_, entry) => entry.standing == :found_by_start)
+  scanned.save(found) catch fault {
+    if has_news or not has_table { fail fault }
+  }
+
+  ChipRecord { scanned }
+}
+
+// A good block that couldn't be read may hold the table, which setting up would replace.
+fn check_for_unread_table(scanned: ScanRecord, found: [TableBlock]) {
+  for one in found {
+    if scanned.cause(one.block) is not none { continue }
+
+    match one.content {
+      :unreadable(fault) => {
+        fail UnlistedBlock { chip: scanned.chip(), block: one.block, problem: :unreadable(fault) }
+      }
+      :misread(fault) => fail fault
+      :whole(_) | :no_copy => {}
+    }
+  }
+}
+
+// The chip that was started.
+pub fn ChipRecord.chip(self) -> ChipInfo { @scanned.chip() }
+
+// Returns why a block is bad, or none if it isn't in the table.
+pub fn ChipRecord.cause(self, block: Size) -> Cause? { @scanned.cause(block) }
+
+// Lists the table, lowest block first.
+pub fn ChipRecord.bad_blocks(self) -> List<BadBlock> { @scanned.bad_blocks() }
+
+// The four blocks that are kept for the table, good or bad, lowest first.
+pub fn ChipRecord.reserved_blocks(self) -> List<Size> { table_blocks_of(@chip()) }

@@ -1,0 +1,40 @@
+// For the tests of a chip that keeps its own table.
+
+import factory_marks {
+  BadBlock, Chip, ChipRecord, FakeChip, Geometry, Reason, Ram, Memory, small_geometry, start,
+}
+
+pub const geometry = Geometry { ..small_geometry, data_size: 64 }
+
+pub fn new_chip(marked: [Size] = []) -> FakeChip { FakeChip.new("a", marked, geometry) }
+
+pub fn retired(block: Size, reason: Reason) -> BadBlock {
+  BadBlock { block, cause: :retired(reason) }
+}
+
+// The table that a start with nothing in memory gives. It may write to the chip.
+pub fn table_after_restart() -> List<BadBlock> {
+  with Memory = Ram.new() { start().bad_blocks() }
+}
+
+pub fn zero_data(edit chip: FakeChip, block: Size) {
+  for page in 0..chip.info.geometry.pages_per_block {
+    for offset in 0..chip.info.geometry.data_size { chip.set_data_byte(block, page, offset, 0) }
+  }
+}
+
+// The unlisted table blocks that would each give this table if the other three were lost. It only
+// changes copies of the chip.
+pub fn holders(chip: FakeChip, entries: [BadBlock]) -> List<Size> {
+  reserved = List.filled_by(4, at => Size(chip.info.geometry.blocks - 4 + at))
+  reserved.filter(block => {
+    var alone = chip
+    alone.is_write_protected = true
+    for other in reserved {
+      if other != block { zero_data(edit alone, other) }
+    }
+
+    given = with Chip = edit alone { table_after_restart() } catch _ { return false }
+    given == entries and entries.all(entry => entry.block != block)
+  })
+}
