@@ -99,6 +99,7 @@ pub type Refusal =
   | spare_too_long
   | overwrites_marker
   | left_out_of_order(Size)
+  | reserved(Size)
   | too_few_blocks
   | no_table
 
@@ -128,6 +129,7 @@ Refusal is Shown {
       :spare_too_long => "the spare bytes don't fit in a page's spare area"
       :overwrites_marker => "the marker byte of a block's first page has to stay all ones"
       :left_out_of_order(block) => "the scan's order leaves out block {block}"
+      :reserved(block) => "block {block} is reserved for the bad-block table"
       :too_few_blocks => "the chip has fewer than the four blocks that its table needs"
       :no_table => "the chip has no bad-block table"
     }

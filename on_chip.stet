@@ -58,3 +58,54 @@ pub fn ChipRecord.bad_blocks(self) -> List<BadBlock> { @scanned.bad_blocks() }
 
 // The four blocks that are kept for the table, good or bad, lowest first.
 pub fn ChipRecord.reserved_blocks(self) -> List<Size> { table_blocks_of(@chip()) }
+
+// Erases a good block. If the chip reports a failure, the block is retired.
+pub fn ChipRecord.erase(edit self, block: Size) fails Refusal | WentBad | ChipFault | StoreFault
+    uses Chip, Memory {
+  @check_not_reserved(block)
+  with Store = @store() {
+    @scanned.erase(block) catch failure {
+      if failure is WentBad(_) | Refusal(:bad_block(_)) { @save_if_held(block) }
+      fail failure
+    }
+  }
+}
+
+// Programs a page of a good block. If the chip reports a failure, the block is retired.
+pub fn ChipRecord.program(edit self, block: Size, page: Size, data: [u8], spare: [u8] = [])
+    fails Refusal | WentBad | ChipFault | StoreFault uses Chip, Memory {
+  @check_not_reserved(block)
+  with Store = @store() {
+    @scanned.program(block, page, data, spare) catch failure {
+      if failure is WentBad(_) | Refusal(:bad_block(_)) { @save_if_held(block) }
+      fail failure
+    }
+  }
+}
+
+// Takes a block out of use for good, even a table block. A listed one keeps its first cause.
+pub fn ChipRecord.retire(edit self, block: Size, reason: Reason)
+    fails Refusal | ChipFault | StoreFault uses Chip, Memory {
+  with Store = @store() { @scanned.retire(block, reason) }
+  if Memory.get(@chip(), block)?.standing != :in_both_copies { @save() }
+}
+
+fn ChipRecord.store(self) -> MemoryStore { MemoryStore { chip: @chip(), standing: :added_later } }
+
+fn ChipRecord.check_not_reserved(self, block: Size) {
+  if block < @chip().geometry.blocks - table_block_count { return }
+
+  @scanned.check_block(block)
+  fail Refusal.reserved(block)
+}
+
+// One copy will do here, so that a chip that's down to one still refuses its bad blocks as bad.
+fn ChipRecord.save_if_held(edit self, block: Size) {
+  if Memory.get(@chip(), block) is some(entry) and not entry.is_on_chip() { @save() }
+}
+
+// The table blocks are read again, since a copy may have been lost since the last save.
+fn ChipRecord.save(edit self) {
+  found = load_table(@chip()) catch fault { fail StoreFault { reason: fault.reason } }
+  @scanned.save(found)
+}

@@ -12,6 +12,7 @@ test message {
   :spare_too_long       => "the spare bytes don't fit in a page's spare area"
   :overwrites_marker    => "the marker byte of a block's first page has to stay all ones"
   :left_out_of_order(2) => "the scan's order leaves out block 2"
+  :reserved(12)         => "block 12 is reserved for the bad-block table"
   :too_few_blocks       => "the chip has fewer than the four blocks that its table needs"
   :no_table             => "the chip has no bad-block table"
 }

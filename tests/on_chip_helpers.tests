@@ -38,3 +38,23 @@ pub fn holders(chip: FakeChip, entries: [BadBlock]) -> List<Size> {
     given == entries and entries.all(entry => entry.block != block)
   })
 }
+
+// The table at the end of the ticket's first case.
+pub const used_table: List<BadBlock> = [
+  BadBlock { block: 3, cause: :factory_mark },
+  BadBlock { block: 6, cause: :retired(:worn_out) },
+  BadBlock { block: 15, cause: :factory_mark },
+]
+
+// A chip that has that table in blocks 12 and 13, and whose marks have faded.
+pub fn used_chip() -> FakeChip {
+  var chip = new_chip([3, 15])
+  with Chip = edit chip, Memory = Ram.new() {
+    var record = start(set_up: true)
+    record.erase(4)
+    record.retire(6, :worn_out)
+  }
+
+  for block in [3, 15] { chip.set_marker(block, 0xff) }
+  chip
+}
