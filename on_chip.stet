@@ -47,6 +47,13 @@ fn check_for_unread_table(scanned: ScanRecord, found: [TableBlock]) {
   }
 }
 
+// Lists the block that a failed start named. It's held in memory until the next start saves it, and
+// a block that's already listed keeps its first cause.
+pub fn UnlistedBlock.list_in_memory(self) fails Refusal | ChipFault | StoreFault
+    uses Chip.identify, Memory {
+  with Store = MemoryStore { chip: @chip, standing: :found_by_start } { @list() }
+}
+
 // The chip that was started.
 pub fn ChipRecord.chip(self) -> ChipInfo { @scanned.chip() }
 

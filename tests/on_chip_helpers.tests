@@ -1,7 +1,8 @@
 // For the tests of a chip that keeps its own table.
 
 import factory_marks {
-  BadBlock, Chip, ChipRecord, FakeChip, Geometry, Reason, Ram, Memory, small_geometry, start,
+  BadBlock, Chip, ChipRecord, FakeChip, Geometry, Reason, Ram, Memory, UnlistedBlock,
+  small_geometry, start,
 }
 
 pub const geometry = Geometry { ..small_geometry, data_size: 64 }
@@ -57,4 +58,10 @@ pub fn used_chip() -> FakeChip {
 
   for block in [3, 15] { chip.set_marker(block, 0xff) }
   chip
+}
+
+// Makes a start that has to fail naming a block, and returns that failure.
+pub fn failed_start(set_up: Bool = false) -> UnlistedBlock {
+  _ = start(set_up) catch UnlistedBlock(unlisted) { return unlisted }
+  panic("the start should have failed")
 }
