@@ -72,14 +72,17 @@ Rules 1 and 3 to 13 hold for a start too, with the chip's table and the memory a
   listed, the start fails with a `ChipFault`, and doesn't name the block.
 - A table block is refused as reserved even if it's listed. The wrong chip is refused before that.
 - The table is all the entries of all the whole copies, even one in a listed block. If they disagree
-  on a cause, two copies that are alike come first, then one in an unlisted block, then the longest.
-- A cause on the chip comes before one that's only held in memory.
+  on a cause, a copy in an unlisted block comes first, then two that are alike, then the longest.
+- A cause on the chip comes before one that's only held in memory. A record that has already listed
+  the block keeps its own.
 - Each copy is read back before the next is written. If it doesn't read back, another block is used,
   and the first isn't listed. If there's no other, saving fails.
 - A whole copy in a good block is only erased while another good block has all its blocks. If that
   leaves nowhere to write, saving fails.
-- A copy that can't be read is replaced in a readable block, if there is one. A save then erases any
-  old copy in a good block, and an unreadable block unless there are several.
+- A copy that can't be read is replaced in a readable block, if there is one.
+- A save that writes also erases any other good table block that's unreadable or has an old copy. It
+  leaves the unreadable ones if no good block has a whole copy, or if there are several and it has
+  nothing new.
 - A record that saves lists all that the chip and the memory have, and not only the block it named.
 - A record from an earlier start still saves after a later start has failed, and saves what's held.
 - What a record failed to save is held in memory, so other records and starts do know of it. It

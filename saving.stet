@@ -59,7 +59,7 @@ fn ScanRecord.save(edit self, take found: List<TableBlock>) {
 
 fn ScanRecord.write_copies(edit self, take found: List<TableBlock>) {
   chip = @chip()
-  var blocks = found, has_written = false
+  var blocks = found
   loop {
     // A table block that has just failed is in the entries from here on, and no longer good.
     entries = @merge_with_memory()
@@ -68,27 +68,23 @@ fn ScanRecord.write_copies(edit self, take found: List<TableBlock>) {
       fail StoreFault { reason: "fewer than two table blocks are good" }
     }
 
-    if table_blocks.has_two_copies(good, entries) {
-      surplus = if has_written { table_blocks.next_to_clear(good, entries) } else { none }
-      block = surplus else {
-        note_saved(chip, entries)
-        return
-      }
-
-      if @erase_table_block(block) { update(edit blocks, TableBlock { block, content: :no_copy }) }
-      continue
-    }
-
     bytes = copy_format.encode(chip, entries)
       else fail StoreFault { reason: "a table of {entries.size} entries won't fit in a block" }
-    block = table_blocks.next_to_write(good, entries)
-      else fail StoreFault { reason: "no table block can safely take a copy" }
 
-    has_written = true
-    if @erase_table_block(block) and @program_table_block(block, bytes) {
-      // The other copy is erased next, so this one has to be known to be whole.
-      written = TableBlock { block, content: read_copy(chip, block) }
-      update(edit blocks, TableBlock { ..written, is_set_aside: not written.holds(entries) })
+    step = table_blocks.next_step(good, entries)
+    block = match step {
+      :write(block) | :clear(block) => block
+      :finish => return note_saved(chip, entries)
+      :give_up => fail StoreFault { reason: "no table block can safely take a copy" }
+    }
+
+    if not @erase_table_block(block) { continue }
+    edit target = blocks.first_where(one => one.block == block) else never
+    target.note_erased()
+
+    // The other copy is erased next, so this one has to be known to be whole.
+    if step is :write(_) and @program_table_block(block, bytes) {
+      target.note_read_back(read_copy(chip, block), entries)
     }
   }
 }
@@ -113,12 +109,6 @@ fn ScanRecord.merge_with_memory(edit self) -> List<BadBlock> {
 fn note_saved(chip: ChipInfo, entries: [BadBlock]) {
   for entry in entries {
     Memory.put(chip, entry.block, Entry { cause: entry.cause, standing: :in_both_copies })
-  }
-}
-
-fn update(edit blocks: List<TableBlock>, changed: TableBlock) {
-  for edit one in blocks {
-    if one.block == changed.block { one = changed }
   }
 }
 

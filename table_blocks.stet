@@ -10,51 +10,76 @@ pub type Content = whole(List<BadBlock>) | no_copy | unreadable(ChipFault) | mis
 pub data TableBlock {
   block: Size,
   content: Content,
+  was_erased: Bool = false,    // By the save that's under way.
   is_set_aside: Bool = false,  // A copy that this save wrote there didn't read back.
 }
 
 // The whole copies, starting with the one whose causes count most. They only disagree if a copy
-// from an unfinished save was out of sight while its entry was saved again with another cause. Such
-// a copy has no twin, and it has since been erased or its block has been listed.
+// from an unfinished save was out of sight while its entry was saved again with another cause. That
+// save would have erased it, unless its block was listed.
 pub fn copies_by_trust(blocks: [TableBlock]) -> List<List<BadBlock>> {
   blocks
     .sorted_by(one => {
       is_alone = blocks.count(other => other.content == one.content) == 1
       is_listed = blocks.any(other => other.lists(one.block))
-      (is_alone, is_listed, -one.entries().size)
+      (is_listed, is_alone, -one.entries().size)
     })
     .filter_map(one => if one.content is :whole(entries) { entries } else { none })
 }
 
-// Says whether two of these good blocks hold the table as it is now.
-pub fn has_two_copies(good: [TableBlock], entries: [BadBlock]) -> Bool {
-  good.count(one => one.holds(entries)) >= 2
+// What a save does next. `clear` erases a block, and `write` also puts a copy there.
+pub type Step = write(Size) | clear(Size) | finish | give_up
+
+// Chooses the next step toward two whole copies of these entries, in two of the good blocks.
+pub fn next_step(good: [TableBlock], entries: [BadBlock]) -> Step {
+  if good.count(one => one.holds(entries)) >= 2 {
+    // If an old copy were left, a start that had lost both of these would take it for the table.
+    is_saving = good.any(one => one.was_erased)
+    stale = good.first_where(one => is_saving and one.is_whole() and not one.holds(entries))
+    return if stale is some(one) { :clear(one.block) } else { :finish }
+  }
+
+  if unread_to_clear(good, entries) is some(block) { return :clear(block) }
+  if block_to_write(good, entries) is some(block) { :write(block) } else { :give_up }
 }
 
-// Chooses the good block that gets the next copy, or none if no block can safely be erased.
-pub fn next_to_write(good: [TableBlock], entries: [BadBlock]) -> Size? {
+// A block that can't be read may hold a copy from an unfinished save, which could come back with
+// another cause for an entry. So it's erased before anything is written.
+fn unread_to_clear(good: [TableBlock], entries: [BadBlock]) -> Size? {
+  if not good.any(one => one.is_whole()) { return none }
+
+  // Several may be both the copies of a newer table than the one in sight, so they're left for as
+  // long as there's nothing new to save.
+  unread = good.filter(one => one.is_unread())
+  if unread.size > 1 and good.any(one => one.holds(entries)) { return none }
+  unread.first_where(one => not one.was_erased)?.block
+}
+
+fn block_to_write(good: [TableBlock], entries: [BadBlock]) -> Size? {
   free = good.filter(one => not one.holds(entries) and not one.is_set_aside)
   behind = free.first_where(one => one.is_whole() and good.any(other => other.backs_up(one)))
   empty = free.first_where(one => one.content is :no_copy)
 
-  // This comes last, since it may hold a copy, and a new one there may not be readable either.
+  // This comes last, since a new copy there may not be readable either.
   unread = free.first_where(one => one.is_unread() and good.any(other => other.is_whole()))
   behind?.block else empty?.block else unread?.block
 }
 
-// Once there are two copies, this chooses a good block that may hold an old one. If that were left,
-// a start that had lost both copies would take it for the table.
-pub fn next_to_clear(good: [TableBlock], entries: [BadBlock]) -> Size? {
-  // If several can't be read, they may be both the copies of a newer table than the one in sight.
-  is_one_unread = good.count(one => one.is_unread()) == 1
-  good.first_where(
-    one => (one.is_whole() and not one.holds(entries)) or (one.is_unread() and is_one_unread)
-  )?.block
+pub fn TableBlock.note_erased(edit self) {
+  @was_erased = true
+
+  // An erase may not have cured a block that couldn't be read.
+  if @is_whole() { @content = :no_copy }
+}
+
+pub fn TableBlock.note_read_back(edit self, take content: Content, written: [BadBlock]) {
+  @content = content
+  @is_set_aside = not @holds(written)
 }
 
 pub fn TableBlock.is_whole(self) -> Bool { @content is :whole(_) }
 
-pub fn TableBlock.holds(self, entries: [BadBlock]) -> Bool {
+fn TableBlock.holds(self, entries: [BadBlock]) -> Bool {
   @content is :whole(held) and held == entries
 }
 

@@ -13,50 +13,55 @@ fn holding(contents: [Content]) -> List<TableBlock> {
   List.filled_by(contents.size, at => TableBlock { block: 12 + at, content: contents[at] })
 }
 
-// The block that gets the next copy of a table of blocks 6 and 7.
-fn target(contents: [Content]) -> Size? { next_to_write(holding(contents), retired([6, 7])) }
+// The first step of a save of blocks 6 and 7.
+fn first_step(contents: [Content]) -> Step { next_step(holding(contents), retired([6, 7])) }
 
 test "a save rewrites the two copies in place, one after the other" {
-  expect target([:no_copy, copy_of([6]), copy_of([6])]) == 13
-  expect target([:no_copy, copy_of([6, 7]), copy_of([6])]) == 14
-  expect not has_two_copies(holding([copy_of([6, 7]), copy_of([6])]), retired([6, 7]))
-  expect has_two_copies(holding([copy_of([6, 7]), :no_copy, copy_of([6, 7])]), retired([6, 7]))
+  expect first_step([:no_copy, copy_of([6]), copy_of([6])]) == :write(13)
+  expect first_step([:no_copy, copy_of([6, 7]), copy_of([6])]) == :write(14)
+  expect first_step([copy_of([6, 7]), :no_copy, copy_of([6, 7])]) == :finish
 }
 
 test "the only copy of an entry isn't written over" {
-  expect target([copy_of([6]), :no_copy]) == 13
-  expect target([copy_of([6]), copy_of([])]) == 13
-  expect target([copy_of([6]), copy_of([7]), :no_copy]) == 14
-  expect target([copy_of([6]), copy_of([7])]) is none
+  expect first_step([copy_of([6]), :no_copy]) == :write(13)
+  expect first_step([copy_of([6]), copy_of([])]) == :write(13)
+  expect first_step([copy_of([6]), copy_of([7]), :no_copy]) == :write(14)
+  expect first_step([copy_of([6]), copy_of([7])]) == :give_up
 }
 
-test "an unreadable block is used last, and only beside a whole copy" {
-  expect target([unreadable, copy_of([6]), :no_copy]) == 14
-  expect target([copy_of([6]), unreadable]) == 13
-  expect target([unreadable, unreadable]) is none
+test "an unreadable block is cleared first and written last, and only beside a whole copy" {
+  var good = holding([unreadable, copy_of([6]), :no_copy])
+  expect next_step(good, retired([6, 7])) == :clear(12)
+  good[0].note_erased()
+  expect next_step(good, retired([6, 7])) == :write(14)
+  expect next_step(good[..2], retired([6, 7])) == :write(12)
+  expect first_step([unreadable, unreadable]) == :give_up
+}
+
+test "several unreadable blocks are only cleared for a new entry" {
+  expect first_step([copy_of([6, 7]), unreadable, unreadable, :no_copy]) == :write(15)
+  expect first_step([copy_of([6]), unreadable, unreadable, :no_copy]) == :clear(13)
 }
 
 test "a block that didn't read back isn't tried again" {
   var good = holding([copy_of([6]), :no_copy])
-  good[1].is_set_aside = true
-  expect next_to_write(good, retired([6, 7])) is none
+  good[1].note_read_back(:no_copy, retired([6, 7]))
+  expect next_step(good, retired([6, 7])) == :give_up
 }
 
-fn surplus(others: [Content]) -> Size? {
-  next_to_clear(holding([copy_of([6, 7]), copy_of([6, 7])] + others), retired([6, 7]))
-}
-
-test "an old copy is cleared, and so is a block that's the only unreadable one" {
-  expect surplus([:no_copy, :no_copy]) is none
-  expect surplus([:no_copy, copy_of([6])]) == 15
-  expect surplus([unreadable, :no_copy]) == 14
-  expect surplus([unreadable, unreadable]) is none
+test "an old copy is cleared, but only by a save that has written" {
+  var good = holding([copy_of([6, 7]), copy_of([6, 7]), unreadable, copy_of([6])])
+  expect next_step(good, retired([6, 7])) == :finish
+  good[0].was_erased = true
+  expect next_step(good, retired([6, 7])) == :clear(15)
+  good[3].note_erased()
+  expect next_step(good, retired([6, 7])) == :finish
 }
 
 test "twin copies are trusted before a longer one" {
   twin = retired([7], :read_failed)
-  expect copies_by_trust(holding([copy_of([7, 13, 14]), :whole(twin), :whole(twin), unreadable]))
-    == [twin, twin, retired([7, 13, 14])]
+  expect copies_by_trust(holding([copy_of([5, 6, 7]), :whole(twin), :whole(twin), unreadable]))
+    == [twin, twin, retired([5, 6, 7])]
 }
 
 test "a copy in a listed block is trusted last" {

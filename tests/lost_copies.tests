@@ -84,7 +84,7 @@ test "the last whole copy isn't erased for one that doesn't read back" {
 
   erases = Chip.erased.size
   expect record.retire(7, :worn_out) fails StoreFault { .. }
-  expect Chip.erased[erases..] == [block]
+  expect Chip.erased[erases..] == [block, block]
   expect table_after_restart() == entries
 }
 
@@ -136,6 +136,29 @@ test "a copy from an unfinished save that comes back into sight changes no cause
   Chip.unreadable_data.clear()
   Chip.set_data_byte(each(13, 14), 0, 0, 0)
   expect start().cause(7) == :retired(:read_failed)
+}
+
+test "nor do copies that a failed save left in two unreadable blocks" with Chip = new_chip() {
+  var record = start(set_up: true)
+  Chip.unreadable_data = Set.of([12, 14])
+  expect record.retire(15, :erase_failed) fails StoreFault { .. }
+  expect record.retire(7, :worn_out) fails StoreFault { .. }
+
+  Memory.restart()
+  record = start()
+  record.retire(7, :read_failed)
+  Chip.unreadable_data.clear()
+  expect table_after_restart() == [retired(7, :read_failed)]
+}
+
+test "a start that sees only an old copy leaves the two that it can't read" with Chip = new_chip() {
+  var record = start(set_up: true)
+  record.retire(12, :worn_out)
+  Chip.unreadable_data = Set.of([13, 14])
+  expect table_after_restart() == []
+
+  Chip.unreadable_data.clear()
+  expect table_after_restart() == [retired(12, :worn_out)]
 }
 
 test "a save stops as soon as another chip answers" {
