@@ -39,6 +39,25 @@ pub Ram is Memory {
   fn entries(self, chip: ChipInfo) -> Map<Size, Entry> { @chips.get(chip) else Map() }
 }
 
+// A Ram that the tasks of one thread can share.
+pub shared type SharedRam { ram: Ram }
+
+pub fn SharedRam.new() -> SharedRam { SharedRam { ram: Ram.new() } }
+
+pub SharedRam is Memory {
+  fn get(edit self, chip: ChipInfo, block: Size) -> Entry? {
+    with Memory = edit @ram { Memory.get(chip, block) }
+  }
+
+  fn put(edit self, chip: ChipInfo, block: Size, entry: Entry) {
+    with Memory = edit @ram { Memory.put(chip, block, entry) }
+  }
+
+  fn entries(edit self, chip: ChipInfo) -> Map<Size, Entry> {
+    with Memory = edit @ram { Memory.entries(chip) }
+  }
+}
+
 // Stands in for the firmware's store, so that a chip with no store is scanned and written by the
 // same code as any other. What's put here is only held, until `ScanRecord.save`.
 type MemoryStore { chip: ChipInfo, standing: Standing }

@@ -1,10 +1,11 @@
 // Several tasks share one chip and one store, and each holds a record of its own.
 
 import factory_marks {
-  BadBlock, Cause, Chip, ChipFault, ChipInfo, FakeChip, FakeStore, Geometry, GoodBlock, Reason,
-  Store, StoreFault, UnlistedBlock, scan, small_geometry,
+  BadBlock, Cause, Chip, ChipFault, ChipInfo, FakeChip, FakeStore, Geometry, GoodBlock, Memory,
+  Reason, SharedRam, Store, StoreFault, UnlistedBlock, scan, small_geometry, start,
 }
 import tasks
+import ./on_chip_helpers { holders, new_chip }
 
 shared type Board { chip: FakeChip, store: FakeStore = FakeStore {}, saved: List<Size> = [] }
 
@@ -82,4 +83,27 @@ test "tasks that list the same block at the same time save it once" {
   expect Store.saved == [1, 2]
   expect scan().cause(2) == :retired(:read_failed)
   expect tables == List.filled(3, scan().bad_blocks())
+}
+
+// Returns the table that the task's record ends up with.
+fn use_chip_table(own: Size, reason: Reason) -> List<BadBlock> {
+  var record = start(set_up: true)
+  Chip.chip.set_marker(3, 0xff)
+  for block in [own, 7, 12] {
+    _ = tasks.sleep(1ms)
+    record.retire(block, reason)
+  }
+
+  _ = tasks.sleep(1s)
+  for block in [0, 1, 2, 3, 7] { expect record.erase(block) fails :bad_block(_) }
+  record.bad_blocks()
+}
+
+test "tasks that set up and retire at the same time agree on the chip's own table"
+    with Chip = Board { chip: new_chip([3]) }, Memory = SharedRam.new() {
+  jobs: List<(Size, Reason)> = [(0, :worn_out), (1, :read_failed), (2, :program_failed)]
+  tables = simulate(only: [], () => tasks.map(jobs, ((own, reason)) => use_chip_table(own, reason)))
+  expect tables[0].map(entry => entry.block) == [0, 1, 2, 3, 7, 12]
+  expect tables.all(entries => entries == tables[0])
+  expect holders(Chip.chip, tables[0]) == [13, 14]
 }
