@@ -8,7 +8,7 @@
 
 import crc
 import ./bad_blocks { BadBlock, Cause }
-import ./factory_marks { ChipInfo }
+import ./factory_marks { ChipInfo, Geometry }
 
 const magic = "FMT1"
 const header_size = 8
@@ -34,6 +34,8 @@ table cause_of(code: u8) -> Cause? {
 
 // Returns the copy of these entries, or none if it won't fit in a block of this chip.
 pub fn encode(chip: ChipInfo, entries: [BadBlock]) -> List<u8>? {
+  claim if result is some(bytes) { fits(chip.geometry, bytes.size) }
+
   count = try u32.of(entries.size)
   geometry = chip.geometry
   if geometry.data_size == 0 { return none }
@@ -41,13 +43,19 @@ pub fn encode(chip: ChipInfo, entries: [BadBlock]) -> List<u8>? {
 
   var bytes = copy magic.bytes
   bytes.put_be32(count)
-  for entry in entries {
+  for at, entry in entries {
+    invariant bytes.size == header_size + at * entry_size
+
     bytes.put_be32(try u32.of(entry.block))
     bytes.push(code_of(entry.cause))
   }
 
   bytes.put_be64(checksum(chip, bytes))
   bytes
+}
+
+pub spec fn fits(geometry: Geometry, size: Int) -> Bool {
+  geometry.data_size > 0 and size <= geometry.data_size * geometry.pages_per_block
 }
 
 // Says whether a block that starts with these bytes may hold a copy that goes on past them.

@@ -1,5 +1,5 @@
 import codec
-import ./factory_marks { Geometry, small_geometry }
+import ./factory_marks { small_geometry }
 
 const chip = ChipInfo { serial: "a", geometry: Geometry { ..small_geometry, blocks: 512 } }
 

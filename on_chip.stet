@@ -34,6 +34,8 @@ pub fn start(set_up: Bool = false) -> ChipRecord
 
 // A good block that couldn't be read may hold the table, which setting up would replace.
 fn check_for_unread_table(scanned: ScanRecord, found: [TableBlock]) {
+  proved require are_reserved(scanned.chip(), found)
+
   for one in found {
     if scanned.cause(one.block) is not none { continue }
 

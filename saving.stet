@@ -10,9 +10,19 @@ fn table_blocks_of(chip: ChipInfo) -> List<Size> {
   List.filled_by(table_block_count, at => chip.geometry.blocks - table_block_count + at)
 }
 
+spec fn is_reserved(chip: ChipInfo, block: Size) -> Bool {
+  chip.geometry.blocks - 4 <= block < chip.geometry.blocks
+}
+
+spec fn are_reserved(chip: ChipInfo, blocks: [TableBlock]) -> Bool {
+  every one in blocks { is_reserved(chip, one.block) }
+}
+
 // Reads each table block, and adds what the whole copies list to the memory.
 fn load_table(chip: ChipInfo) -> List<TableBlock> {
   proved require chip.geometry.blocks >= table_block_count
+
+  claim if succeeds { are_reserved(chip, result) }
 
   blocks = table_blocks_of(chip).map(block => TableBlock { block, content: read_copy(chip, block) })
   for entries in table_blocks.copies_by_trust(blocks) {
@@ -54,13 +64,25 @@ fn confirm(chip: ChipInfo) {
 // Leaves two good table blocks with a whole copy of all that the record and the memory list, and
 // writes nothing if they have that already. `found` is what `load_table` has just given.
 fn ScanRecord.save(edit self, take found: List<TableBlock>) {
+  proved require are_reserved(@chip(), found)
+
   @write_copies(found) catch ChipFault(fault) { fail StoreFault { reason: fault.reason } }
 }
 
 fn ScanRecord.write_copies(edit self, take found: List<TableBlock>) {
+  proved require are_reserved(@chip(), found)
+
+  claim before Chip.erase(target) { (old self).may_hold_a_copy(target.block) }
+  claim before Chip.program(target, page, data, spare) {
+    (old self).may_hold_a_copy(target.block)
+      and is_page_of_a_copy((old self).chip(), page, data, spare)
+  }
+
   chip = @chip()
   var blocks = found
   loop {
+    invariant are_reserved(chip, blocks) and @keeps_all_of(old self)
+
     // A table block that has just failed is in the entries from here on, and no longer good.
     entries = @merge_with_memory()
     good = blocks.filter(one => @cause(one.block) is none)
@@ -89,8 +111,30 @@ fn ScanRecord.write_copies(edit self, take found: List<TableBlock>) {
   }
 }
 
+// The record's chip has just identified itself, and this is one of its table blocks that neither
+// the record nor the memory lists.
+spec fn ScanRecord.may_hold_a_copy(self, block: Size) -> Bool {
+  chip = @chip()
+  @is_on_this_chip(block)
+    and is_reserved(chip, block)
+    and @cause(block) is none
+    and last Memory.entries(chip) returned known
+    and not known.has(block)
+}
+
+// It fits the page, and leaves the spare area alone, with the marker in it.
+spec fn is_page_of_a_copy(chip: ChipInfo, page: Size, data: [u8], spare: [u8]) -> Bool {
+  suits_page(chip.geometry, page, data, spare) and spare.is_empty()
+}
+
 // Gives the record and the memory each other's blocks, and returns the memory's, lowest first.
 fn ScanRecord.merge_with_memory(edit self) -> List<BadBlock> {
+  spec scanned = (old self).chip()
+
+  claim last Memory.entries(scanned) returned known and every block in 0..scanned.geometry.blocks {
+    not known.has(block) or @cause(block) is not none
+  }
+
   chip = @chip()
   for entry in @bad_blocks() {
     if Memory.get(chip, entry.block) is none {
@@ -98,9 +142,11 @@ fn ScanRecord.merge_with_memory(edit self) -> List<BadBlock> {
     }
   }
 
-  entries = Memory.entries(chip).map((block, entry) => BadBlock { block, cause: entry.cause })
-  for entry in entries {
-    if entry.block < chip.geometry.blocks { reveal @findings.bad.add(entry.block, entry.cause) }
+  var entries = List<BadBlock>()
+  for block, entry in Memory.entries(chip) {
+    if block >= chip.geometry.blocks { continue }
+    reveal @findings.bad.add(block, entry.cause)
+    entries.push(BadBlock { block, cause: entry.cause })
   }
 
   entries.sorted_by(entry => entry.block)
@@ -125,17 +171,20 @@ fn ScanRecord.erase_table_block(edit self, block: Size) -> Bool {
 
 fn ScanRecord.program_table_block(edit self, block: Size, bytes: [u8]) -> Bool {
   proved require block < @chip().geometry.blocks and @cause(block) is none
-  proved require @chip().geometry.data_size > 0
+  proved require copy_format.fits(@chip().geometry, bytes.size)
 
-  var page = 0
-  for data in bytes.chunks(@chip().geometry.data_size) {
+  claim before Chip.program(_, page, data, spare) {
+    is_page_of_a_copy((old self).chip(), page, data, spare)
+  }
+
+  size = @chip().geometry.data_size
+  for page in 0..bytes.size.ceil_div(size) {
+    data = bytes[page * size..].first_items(size)
     confirm(@chip())
     if Chip.program(@table().good_block(block) catch _ { never }, page, data, []) is :failed {
       reveal @findings.bad.add(block, :retired(:program_failed))
       return false
     }
-
-    page += 1
   }
 
   true

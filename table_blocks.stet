@@ -32,6 +32,12 @@ pub type Step = write(Size) | clear(Size) | finish | give_up
 
 // Chooses the next step toward two whole copies of these entries, in two of the good blocks.
 pub fn next_step(good: [TableBlock], entries: [BadBlock]) -> Step {
+  claim if result is :write(block) | :clear(block) {
+    any one in good { one.block == block and can_be_spared(one, good, entries) }
+  }
+
+  claim if result is :finish { good.count(one => one.content == :whole(entries)) >= 2 }
+
   if good.count(one => one.holds(entries)) >= 2 {
     // If an old copy were left, a start that had lost both of these would take it for the table.
     is_saving = good.any(one => one.was_erased)
@@ -43,9 +49,25 @@ pub fn next_step(good: [TableBlock], entries: [BadBlock]) -> Step {
   if block_to_write(good, entries) is some(block) { :write(block) } else { :give_up }
 }
 
+// Erasing it loses no whole copy, unless another good block has the new table or all of its blocks.
+spec fn can_be_spared(erased: TableBlock, good: [TableBlock], entries: [BadBlock]) -> Bool {
+  not erased.is_whole() or any other in good {
+    other.covers(erased) or (other.content == :whole(entries) and other != erased)
+  }
+}
+
+spec fn TableBlock.covers(self, other: TableBlock) -> Bool {
+  @block != other.block
+    and @content is :whole(kept)
+    and other.content is :whole(lost)
+    and every entry in lost { kept.any(same => same.block == entry.block) }
+}
+
 // A block that can't be read may hold a copy from an unfinished save, which could come back with
 // another cause for an entry. So it's erased before anything is written.
 fn unread_to_clear(good: [TableBlock], entries: [BadBlock]) -> Size? {
+  claim if result is some(block) { good.any(one => one.block == block and not one.is_whole()) }
+
   if not good.any(one => one.is_whole()) { return none }
 
   // Several may be both the copies of a newer table than the one in sight, so they're left for as
@@ -56,6 +78,12 @@ fn unread_to_clear(good: [TableBlock], entries: [BadBlock]) -> Size? {
 }
 
 fn block_to_write(good: [TableBlock], entries: [BadBlock]) -> Size? {
+  claim if result is some(block) {
+    any one in good {
+      one.block == block and (not one.is_whole() or any other in good { other.covers(one) })
+    }
+  }
+
   free = good.filter(one => not one.holds(entries) and not one.is_set_aside)
   behind = free.first_where(one => one.is_whole() and good.any(other => other.backs_up(one)))
   empty = free.first_where(one => one.content is :no_copy)
@@ -95,6 +123,8 @@ fn TableBlock.lists(self, block: Size) -> Bool {
 
 // This block's copy would still list all that the other does, if the other were erased.
 fn TableBlock.backs_up(self, other: TableBlock) -> Bool {
+  claim if result and other.is_whole() { @covers(other) }
+
   listed = Set.of(@entries().map(entry => entry.block))
   @block != other.block and @is_whole() and other.entries().all(entry => listed.has(entry.block))
 }
