@@ -5,11 +5,23 @@ part of factory_marks
 // The record of a chip that keeps its own table. It has a ScanRecord's calls, which need no store.
 pub type ChipRecord { scanned: ScanRecord }
   claim @scanned.chip().geometry.blocks >= table_block_count
+  // However a call ends, the record is for the same chip, and no entry is lost or rewritten.
+  claim every method { @scanned.keeps_all_of((old self).scanned) }
 
 // Reads the chip's saved table and its markers, saves anything new, and returns the chip's record.
 // A chip with no table is refused, unless `set_up` allows its table blocks to be written over.
 pub fn start(set_up: Bool = false) -> ChipRecord
     fails Refusal | UnlistedBlock | ChipFault | StoreFault uses Chip, Memory {
+  claim before Chip.erase(target) { start_may_write(target.block, set_up) }
+  claim before Chip.program(target, _, _, spare) {
+    start_may_write(target.block, set_up) and spare.is_empty()
+  }
+
+  claim if fails Refusal(_) or fails UnlistedBlock(_) or fails ChipFault(_) { wrote_nothing() }
+  claim if succeeds {
+    any read_marks returned scanned { result.scanned.keeps_all_of(scanned) }
+  }
+
   chip = Chip.identify()
   if chip.geometry.blocks < table_block_count { fail Refusal.too_few_blocks }
 
@@ -32,6 +44,14 @@ pub fn start(set_up: Bool = false) -> ChipRecord
   ChipRecord { scanned }
 }
 
+// Every block has been listed or read clean, and the chip has a table or is being set up.
+spec fn start_may_write(block: Size, set_up: Bool) -> Bool {
+  has_table = any load_table returned found { found.any(one => one.is_whole()) }
+  (has_table or set_up) and any read_marks returned scanned { scanned.may_hold_a_copy(block) }
+}
+
+spec fn wrote_nothing() -> Bool { Chip.erase never called and Chip.program never called }
+
 // A good block that couldn't be read may hold the table, which setting up would replace.
 fn check_for_unread_table(scanned: ScanRecord, found: [TableBlock]) {
   proved require are_reserved(scanned.chip(), found)
@@ -53,6 +73,8 @@ fn check_for_unread_table(scanned: ScanRecord, found: [TableBlock]) {
 // a block that's already listed keeps its first cause.
 pub fn UnlistedBlock.list_in_memory(self) fails Refusal | ChipFault | StoreFault
     uses Chip.identify, Memory {
+  claim never uses Chip except [Chip.identify]
+
   with Store = MemoryStore { chip: @chip, standing: :found_by_start } { @list() }
 }
 
@@ -71,6 +93,12 @@ pub fn ChipRecord.reserved_blocks(self) -> List<Size> { table_blocks_of(@chip())
 // Erases a good block. If the chip reports a failure, the block is retired.
 pub fn ChipRecord.erase(edit self, block: Size) fails Refusal | WentBad | ChipFault | StoreFault
     uses Chip, Memory {
+  claim before Chip.erase(target) { (old self).may_write(target.block, block) }
+  claim before Chip.program(target, _, _, _) { (old self).scanned.may_hold_a_copy(target.block) }
+  claim if is_reserved(@chip(), block) { fails and wrote_nothing() }
+  claim if fails Refusal(:reserved(named)) { named == block and is_reserved(@chip(), block) }
+  claim if fails WentBad(_) { @cause(block) is not none }
+
   @check_not_reserved(block)
   with Store = @store() {
     @scanned.erase(block) catch failure {
@@ -83,6 +111,12 @@ pub fn ChipRecord.erase(edit self, block: Size) fails Refusal | WentBad | ChipFa
 // Programs a page of a good block. If the chip reports a failure, the block is retired.
 pub fn ChipRecord.program(edit self, block: Size, page: Size, data: [u8], spare: [u8] = [])
     fails Refusal | WentBad | ChipFault | StoreFault uses Chip, Memory {
+  claim before Chip.erase(target) { (old self).scanned.may_hold_a_copy(target.block) }
+  claim before Chip.program(target, _, _, _) { (old self).may_write(target.block, block) }
+  claim if is_reserved(@chip(), block) { fails and wrote_nothing() }
+  claim if fails Refusal(:reserved(named)) { named == block and is_reserved(@chip(), block) }
+  claim if fails WentBad(_) { @cause(block) is not none }
+
   @check_not_reserved(block)
   with Store = @store() {
     @scanned.program(block, page, data, spare) catch failure {
@@ -95,8 +129,29 @@ pub fn ChipRecord.program(edit self, block: Size, page: Size, data: [u8], spare:
 // Takes a block out of use for good, even a table block. A listed one keeps its first cause.
 pub fn ChipRecord.retire(edit self, block: Size, reason: Reason)
     fails Refusal | ChipFault | StoreFault uses Chip, Memory {
+  claim before Chip.erase(target) {
+    target.block != block and (old self).scanned.may_hold_a_copy(target.block)
+  }
+
+  claim before Chip.program(target, _, _, _) {
+    target.block != block and (old self).scanned.may_hold_a_copy(target.block)
+  }
+
+  claim if succeeds or fails StoreFault(_) { @cause(block) is not none }
+
   with Store = @store() { @scanned.retire(block, reason) }
   if Memory.get(@chip(), block)?.standing != :in_both_copies { @save() }
+}
+
+// It's the good block that the firmware named, or it's a table block that's written to save.
+spec fn ChipRecord.may_write(self, written: Size, named: Size) -> Bool {
+  chip = @chip()
+  is_firmwares = written == named
+    and @scanned.is_on_this_chip(named)
+    and not is_reserved(chip, named)
+    and @cause(named) is none
+    and last Memory.get(chip, named) returned none
+  is_firmwares or (written != named and @scanned.may_hold_a_copy(written))
 }
 
 fn ChipRecord.store(self) -> MemoryStore { MemoryStore { chip: @chip(), standing: :added_later } }

@@ -41,4 +41,9 @@ refused private-field '_ = factory_marks.scan() catch UnlistedBlock(named) {
 }'
 refused unmet-trait '_ = json.decode<UnlistedBlock>("")'
 
+# Nor may it get past the reserved blocks, or add to what the package holds in memory.
+refused private-field '_ = factory_marks.ChipRecord { scanned: factory_marks.scan() }'
+refused private-field 'var record = factory_marks.start(); record.scanned.erase(12)'
+refused not-public '_ = factory_marks.Memory.entries(Chip.identify())'
+
 rm $program

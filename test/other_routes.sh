@@ -31,6 +31,10 @@ refused 'never uses Chip.erase' 'pub fn wipe(target: GoodBlock) fails ChipFault 
   _ = Chip.erase(target)
 }'
 
+refused 'never uses Chip.erase' 'pub fn ChipRecord.wipe_table(edit self) fails ChipFault uses Chip {
+  _ = @scanned.erase_table_block(12)
+}'
+
 refused 'never uses Chip.program' 'pub fn mark(target: GoodBlock) fails ChipFault uses Chip {
   _ = Chip.program(target, 0, [], [0])
 }'
