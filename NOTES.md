@@ -5,6 +5,8 @@
   of its own. One type would make all firmware provide both a `Store` and a `Memory`.
 - Is a copy with the chip's serial but another geometry "made for another chip"? It's taken to be,
   as a record would be. So a driver that changes the geometry it reports finds no table.
+- Is rule 15 meant to cover a copy that comes back after it was lost? It's kept then too, but for
+  one case that README.md's limits give, where a cause can change.
 
 ## Rules that must always hold
 1. A chip's first scan lists exactly the blocks whose marker byte isn't all ones. A later scan lists
@@ -45,8 +47,7 @@ Rules 1 and 3 to 13 hold for a start too, with the chip's table and the memory a
   by the serial alone.
 - A mark that first shows in a later scan counts as a factory mark, unless the block was already
   retired. Markers aren't read between scans.
-- Retiring a block writes nothing to the chip, so other software that reads the markers won't see
-  it.
+- Retiring a block doesn't mark it, so other software that reads the markers won't see it.
 - A scan stops at the first unlisted block that it can't read, or whose spare area has the wrong
   size. The marks that it saw until then stay saved.
 - If a read fails and the chip has gone or changed, the scan's `ChipFault` is that read's.
@@ -59,8 +60,8 @@ Rules 1 and 3 to 13 hold for a start too, with the chip's table and the memory a
 - Nothing is erased or programmed while the store can't be read.
 - If a block goes bad or is retired, and the store can't be read or written, the call fails with a
   `StoreFault`. That record still lists the block, and its next erase, program or retire of that
-  block saves it. Until then, other records and scans don't know of it. If the store turns out to
-  have another cause, the store and the record each keep their own.
+  block saves it. Until then, other scans and their records don't know of it. If the store turns out
+  to have another cause, the store and the record each keep their own.
 - With two records of one chip, one lists what the other added only once a call of its own names
   that block. It won't write to the block in the meantime.
 - The package doesn't track which pages are programmed, so programming one twice isn't refused.
@@ -87,5 +88,5 @@ Rules 1 and 3 to 13 hold for a start too, with the chip's table and the memory a
 - A record from an earlier start still saves after a later start has failed, and saves what's held.
 - What a record failed to save is held in memory, so other records and starts do know of it. It
   doesn't count as a new mark or listing, so it can't fail a start.
-- Retiring a listed block fails if the table is down to one copy that can't be restored.
+- Retiring a listed block fails if the start found only one copy, and it still can't be restored.
 - If both copies are lost while the firmware runs, the next save writes them again from memory.

@@ -2,7 +2,8 @@
 A Stet package for storage firmware on raw flash. A new chip has some blocks marked bad at the
 factory, by a byte in the spare area of the block's first page, and the first erase wipes that mark.
 This package scans the marks into a record, and then erases, programs and retires blocks for you.
-There's no erase without that chip's record, and none of a block that the record lists.
+There's no erase without that chip's record, and none of a block that the record lists. The
+table of bad blocks is kept in a store of yours, or [on the chip itself](#with-no-store).
 
 ## Start
 Add the package to your project, where DIR is this folder:
@@ -72,31 +73,90 @@ Its block is then taken for good, and can be erased. So list it before you scan 
 A listed block never comes back. If your driver can fail every read while `identify` still works,
 this loop would list the whole chip, so check the driver's reason before you list a block.
 
+## With no store
+If the chip is your only lasting memory, call `start` in place of `scan`. It keeps two copies of the
+table in the chip's last four blocks, and needs only your driver. It returns a `ChipRecord`, which
+has the same calls as a `ScanRecord`. This is its start-up loop:
+
+```stet
+import flash/factory_marks { Chip, ChipRecord, Memory, Ram, UnlistedBlock }
+
+fn start_up(is_new_chip: Bool) -> ChipRecord {
+  var retried = Set<Size>()
+  loop {
+    return factory_marks.start(set_up: is_new_chip) catch UnlistedBlock(unlisted) {
+      // A read fault may pass, so its block gets a second try.
+      if not retried.add(unlisted.block) { unlisted.list_in_memory() }
+      continue
+    }
+  }
+}
+
+fn main() {
+  // The package keeps its working state in this Ram, so use one for all your starts and records.
+  with Chip = MyDriver {}, Memory = Ram.new() {
+    var record = start_up(is_first_boot())
+    record.erase(4)
+  }
+}
+```
+
+Only ask to set up a chip that you know is new, or whose first set-up didn't finish. **Don't answer
+every `:no_table` by setting up,** since a chip that has lost its table gives that too. The warning
+above about a driver that fails every read applies here as well.
+
+A call that adds an entry saves both copies before it returns. A power cut, or the loss of either
+copy, loses no entry that was in both. A table block that fails is retired, and another is used.
+Saving fails with a `StoreFault` if the driver can't write, fewer than two table blocks are good and
+read back, or the table won't fit.
+
+**Limits**
+- **How many entries fit.** A copy has to fit in the data areas of one block, and takes 16 bytes and
+  5 for each entry. That's 48 entries with 4 pages of 64 bytes, and 26,211 with 64 pages of 2,048. A
+  block's number has to fit in 32 bits. Once the table is too long, every save fails, and the chip
+  keeps the last table that fitted.
+- **What's held only in memory.** That's a listing, a mark that a failed start saw, and an entry
+  whose save failed. The chip's records all refuse those blocks, but a restart before the next save
+  forgets them, and a mark that has faded by then is lost.
+- **Losing both copies** loses the table, and a start is refused as having none. Setting up again
+  finds only the marks that still read, so it takes retired and faded blocks for good. A listed
+  table block is never erased, so it may still have an old copy. If so, **the start takes that for
+  the table, and can't tell you** that later entries are missing.
+- **Using both ways on one chip** isn't safe. `scan` doesn't read the chip's table, and its record
+  reserves nothing, so it can erase the copies and the blocks that they list. `start` doesn't read
+  your store, and setting up writes over the last four blocks. No entry moves from one to the other.
+- **A cause can change in one case,** though its block stays listed. A save that didn't finish left
+  a copy with another cause, that copy was unreadable for a time and is now back, and it and the
+  later copy each list the other's block.
+
 ## Calls
 | Call | What it does |
 |-|-|
 | `scan()` | Reads every block's marker, saves the marks, and returns a `ScanRecord`. Call it at each start. A later scan also lists the blocks that were saved for the chip, and doesn't read those. |
 | `scan_in_order(order)` | The same, in an order of yours that names every block. |
 | `unlisted.list()` | Saves the block that a failed scan named, with no record: as `read_failed` if it was unreadable, or as a factory mark if its mark wasn't saved. It's refused if another chip is connected, and a saved block keeps its first cause. |
+| `start(set_up)` | Reads the chip's own table and its markers, saves anything new, restores a copy that's missing or behind, and returns a `ChipRecord`. A chip with no whole copy is refused unless `set_up` is true. With one, `set_up` makes no difference. |
+| `unlisted.list_in_memory()` | Does what `list` does, for a failed start. The entry is held until the next start saves it. |
 | `record.erase(block)` | Erases a good block. |
 | `record.program(block, page, data, spare)` | Programs a page of a good block. `spare` is optional, and has to leave the marker all ones. |
 | `record.retire(block, reason)` | Adds a block to the table. A listed block keeps its first cause. If the store fails, so does the call, but this record still refuses the block. |
 | `record.bad_blocks()`, `record.cause(block)` | The table, lowest block first, or one block's entry. |
 | `record.chip()` | The serial and geometry of the chip that was scanned. |
+| `record.reserved_blocks()` | A `ChipRecord`'s four table blocks. You can retire one, but not erase or program it. |
 
 To read a page, call `Chip.read_data` or `Chip.read_spare` yourself. That works on a bad block too,
 so you can move its data.
 
 | Failure | What happened |
 |-|-|
-| `Refusal` | The call was turned down, as for `:wrong_chip` or `:bad_block(entry)`. The chip is as it was. |
+| `Refusal` | The call was turned down, as for `:wrong_chip`, `:bad_block(entry)`, `:reserved(block)`, `:no_table` or `:too_few_blocks`. Your block is as it was. |
 | `WentBad` | The chip reported that the erase or program failed. The block is now in the table. |
-| `UnlistedBlock` | A scan stopped at `block` of `chip`. Its `problem` is `:unreadable(fault)` if the read failed and the same chip still answered, or `:mark_not_saved(fault)` if the store couldn't save its mark. |
-| `ChipFault` | The driver couldn't carry out a command, a spare area had the wrong size, or the chip changed during a scan. No block is retired for that. |
-| `StoreFault` | The store failed, so a change to the table may not be saved. Repeat the call. |
+| `UnlistedBlock` | A scan or a start stopped at `block` of `chip`. Its `problem` is `:unreadable(fault)` if the read failed and the same chip still answered, or `:mark_not_saved(fault)` if the store couldn't save its mark. |
+| `ChipFault` | The driver couldn't carry out a command, a page had the wrong size, or the chip changed during a scan or a start. No block is retired for that. |
+| `StoreFault` | The store failed, or the chip's own table couldn't be written, so a change to the table may not be saved. Repeat the call. |
 
 ## What you provide
-The package reaches nothing but two ports, and takes their word.
+The package reaches nothing but these ports, and takes their word.
 - **`Chip`** is your driver. Its `identify` has to give a serial that no other chip has, such as
   ONFI's unique ID, and says where the marker is. It has to ask the chip each time, since that's how
   a swap is noticed. Its `erase` and `program` take a `GoodBlock`, which only the package can make,
@@ -104,20 +164,26 @@ The package reaches nothing but two ports, and takes their word.
 - **`Store`** gets and puts one table entry at a time, somewhere that outlasts a power cut. It's how
   the scan after a restart knows of a retired block, or a mark that has faded. If the store is wiped
   and the record is gone too, the next scan knows only the marks that it can still read.
+- **`Memory`** takes the place of `Store` if you use `start`. There's nothing to write for it: give
+  it a `Ram`, or a `SharedRam` if tasks share the chip.
 
-Neither port waits, so tasks on one thread can share them. A store in a file has to use calls that
+No port waits, so tasks on one thread can share them. A store in a file has to use calls that
 block, such as `read_exact`, `write_at` and `Disk.sync`, and not `io.save`. If several threads use
-one chip, keep the driver, the store and the record in one value behind a `locked port`, and make
-each call, even a scan or a `list`, in one of its methods. It isn't enough to lock the driver and
-the store.
+one chip, keep the driver, the store or `Ram`, and the record in one value behind a `locked port`,
+and make each call, even a scan or a `list`, in one of its methods. It isn't enough to lock the
+driver and the store.
 
 In tests, `FakeChip.new(serial, marked, geometry)` makes a chip of any size. It can change a marker
 (`set_marker`), fail erases or programs (`failing_erases`, `failing_programs`), and have driver faults
 (`unreadable`, `is_write_protected`, `is_connected`), and `erased` lists its erases. `FakeStore` can
 fail too. Both are in factory_marks.fakes.
 
+`cut_power(writes_before, progress)` cuts the fake's power in a later erase or program, and leaves
+that `:undone`, `:half_done` or `:done`. For a restart, call `Chip.restore_power()` and
+`Memory.restart()`, and drop your records. `set_data_byte` and `unreadable_data` spoil a copy.
+
 ## How it's checked
-**Proved of each call,** whatever the driver and the store answer:
+**Proved of each call with your own store,** whatever the driver and the store answer:
 - A chip's first scan reads every block's marker, and lists exactly those that aren't all ones. A
   later one lists the saved entries, and does the same for the other blocks. It never reads a saved
   block, so one that has become unreadable can't stop it.
@@ -145,8 +211,8 @@ fail too. Both are in factory_marks.fakes.
   erase, a program, a retire or a `list` says. The package never panics, though it can run out of
   memory.
 
-**Proved of any series of calls** (proved.stet), with any restarts, faults and faded marks, and any
-number of records and chips. These assume that the store doesn't lose or change an entry.
+**Proved of any series of those calls** (proved.stet), with any restarts, faults and faded marks,
+and any number of records and chips. These assume that the store doesn't lose or change an entry.
 - Once a scan has listed a block, a `retire` or a `list` of it has succeeded, or a call has failed
   with `WentBad`, no record ever erases or programs it. If the next start's `scan()` succeeds, it
   lists the block, with the cause that any earlier scan gave it.
@@ -157,11 +223,30 @@ number of records and chips. These assume that the store doesn't lose or change 
 It's also proved that two scans give the same table in any two orders, if the chip and the store
 give both the same answers.
 
+**Proved of each call with the table on the chip,** whatever the driver answers:
+- A save erases or programs only one of the last four blocks, only if the chip has just identified
+  itself as the record's, and only if neither the record nor the memory lists the block. It programs
+  nothing in the spare area, so it can't clear a marker.
+- A start writes only once it has scanned the markers to the end, and only if it found a whole copy
+  or was asked to set up. Its record has all that the scan listed. A start that's refused, names a
+  block or fails with a `ChipFault` has written nothing.
+- Your erase or program of a reserved block fails and writes nothing, and no other block is refused
+  as reserved. Apart from a save, a call writes only to the block that you named, on the record's
+  own chip, and only if neither the record nor the memory lists it.
+- A `WentBad`, or a `retire` that succeeds or fails with a `StoreFault`, leaves the block in the
+  record. No call removes a record's entry or changes its cause, and none panics.
+- The rule that picks a save's next step erases a whole copy only if another good block has the new
+  table, or all of that copy's blocks. It finishes only when two good blocks have the new table.
+  Keeping track of what each block holds is only tested.
+
 **Checked by the compiler,** for the whole package and any function that's added to it:
-- Only `record.erase` erases, and only `record.program` programs. Only those, `retire` and the scans
-  call `Table.add`, only they and `list` call `Store.put`, and only the scans call `Table.new`.
-- A scan asks the chip only for its identity and its spare areas, and `list` only for its identity.
-- No code outside the package can make a `ScanRecord`, a `GoodBlock` or an `UnlistedBlock`.
+- Apart from a save of the chip's own table, only `record.erase` erases, and only `record.program`
+  programs. Only those, `retire`, the scans and `start` call `Table.add`. Only they and `list` call
+  `Store.put`, and only the scans and `start` call `Table.new`.
+- A scan asks the chip only for its identity and its spare areas, and `list` and `list_in_memory`
+  only for its identity.
+- No code outside the package can make a record, a `GoodBlock` or an `UnlistedBlock`, or call
+  `Memory`.
 
 test/forgery.sh and test/other_routes.sh try to get around those.
 
@@ -173,10 +258,17 @@ test/forgery.sh and test/other_routes.sh try to get around those.
   one that's swapped out and back around a single read.
 - They're about one call at a time, so they don't cover calls that overlap on different threads.
 - A function that's added to bad_blocks.stet could make a `GoodBlock` or empty a table. One that's
-  added to factory_marks.stet could put an old table in a record with another `marker_offset`, or
-  make an `UnlistedBlock` for any block. No claim would notice, so read any that's added to either.
+  added to factory_marks.stet or its parts could put an old table in a record with another
+  `marker_offset`, make an `UnlistedBlock` for any block, put any entry in the memory, or save a
+  table from any record. No claim would notice, so read any that's added to those files.
 
 **Only tested:** tasks that share a chip on one thread, that a retired block still has your reason
 after a restart, which `Refusal` you get if several apply or an order is wrong, that a fault is
 blamed on the right port, that `scan_in_order` reads in your order, the start-up loop, the messages,
 the fakes and the demo. Nothing has run on real hardware.
+
+With the table on the chip, all that spans several calls is only tested: that an entry and its cause
+outlast a restart, a power cut or a lost copy, that a cut doesn't stop the next start, and that two
+records see each other's entries. So are the bytes of a copy, when a call saves, that a save ends,
+and that no page is programmed twice. The tests cut a retire, a restore and a set-up at every write,
+and run generated lives of cuts, lost copies and failing blocks.

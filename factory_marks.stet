@@ -89,7 +89,7 @@ pub port Store {
   put(serial: Str, block: Size, cause: Cause) fails StoreFault
 }
 
-// The package turned the call down, and the chip is as it was.
+// The package turned the call down, and the block that it named is as it was.
 pub type Refusal =
   | wrong_chip
   | bad_block(BadBlock)

@@ -69,6 +69,7 @@ fn ScanRecord.save(edit self, take found: List<TableBlock>) {
   @write_copies(found) catch ChipFault(fault) { fail StoreFault { reason: fault.reason } }
 }
 
+// Each pass retires a block, clears it, sets it aside or brings it up to date, so there are few.
 fn ScanRecord.write_copies(edit self, take found: List<TableBlock>) {
   proved require are_reserved(@chip(), found)
 
