@@ -5,8 +5,8 @@
   of its own. One type would make all firmware provide both a `Store` and a `Memory`.
 - Is a copy with the chip's serial but another geometry "made for another chip"? It's taken to be,
   as a record would be. So a driver that changes the geometry it reports finds no table.
-- Is rule 15 meant to cover a copy that comes back after it was lost? It's kept then too, but for
-  one case that README.md's limits give, where a cause can change.
+- Is rule 15 meant to cover a copy that comes back after it was lost? No entry is lost then, but
+  after several more faults a cause can change, as README.md's limits say.
 
 ## Rules that must always hold
 1. A chip's first scan lists exactly the blocks whose marker byte isn't all ones. A later scan lists

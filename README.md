@@ -125,9 +125,10 @@ read back, or the table won't fit.
 - **Using both ways on one chip** isn't safe. `scan` doesn't read the chip's table, and its record
   reserves nothing, so it can erase the copies and the blocks that they list. `start` doesn't read
   your store, and setting up writes over the last four blocks. No entry moves from one to the other.
-- **A cause can change in one case,** though its block stays listed. A save that didn't finish left
-  a copy with another cause, that copy was unreadable for a time and is now back, and it and the
-  later copy each list the other's block.
+- **A lost copy that comes back** can change a cause, though the block stays listed. It has to be
+  left by an unfinished save, be unreadable while the block is saved again with another cause, and
+  escape being erased. Even then it only wins after more faults, as when it lists the later copy's
+  block and the second copy is lost too.
 
 ## Calls
 | Call | What it does |

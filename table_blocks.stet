@@ -16,7 +16,7 @@ pub data TableBlock {
 
 // The whole copies, starting with the one whose causes count most. They only disagree if a copy
 // from an unfinished save was out of sight while its entry was saved again with another cause. That
-// save would have erased it, unless its block was listed.
+// save normally erases it, unless its block is listed.
 pub fn copies_by_trust(blocks: [TableBlock]) -> List<List<BadBlock>> {
   blocks
     .sorted_by(one => {
