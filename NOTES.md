@@ -89,4 +89,5 @@ Rules 1 and 3 to 13 hold for a start too, with the chip's table and the memory a
 - What a record failed to save is held in memory, so other records and starts do know of it. It
   doesn't count as a new mark or listing, so it can't fail a start.
 - Retiring a listed block fails if the start found only one copy, and it still can't be restored.
-- If both copies are lost while the firmware runs, the next save writes them again from memory.
+- An erase or a program goes by the memory, and doesn't read the copies. If both are lost while the
+  firmware runs, the next save writes them again from memory.

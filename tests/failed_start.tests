@@ -54,6 +54,14 @@ test "with no whole copy, a table block whose data can't be read is named" {
   expect not Chip.erased.has(block)
 }
 
+test "a table block isn't named if the chip has gone since its read" {
+  Chip.unreadable_data.add(12)
+  Chip.identify.answer_next(Chip.info)
+  Chip.identify.answer_next(ChipFault { reason: "no answer" })
+  expect start(set_up: true) fails ChipFault { reason: "block 12's data can't be read" }
+  expect writes() == 0
+}
+
 test "a marked table block needn't be readable" with Chip = new_chip([12]) {
   Chip.unreadable_data.add(12)
   expect start(set_up: true).bad_blocks() == factory_bad([12])
