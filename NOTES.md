@@ -1,12 +1,10 @@
 # Notes
 
 ## Open questions
-- Should a `ChipRecord` be the same type as a `ScanRecord`? It has the same calls, but it's a type
-  of its own. One type would make all firmware provide both a `Store` and a `Memory`.
-- Is a copy with the chip's serial but another geometry "made for another chip"? It's taken to be,
-  as a record would be. So a driver that changes the geometry it reports finds no table.
-- Is rule 15 meant to cover a copy that comes back after it was lost? No entry is lost then, but
-  after several more faults a cause can change, as README.md's limits say.
+- Should a carry-over copy the source's marker byte with the rest of the spare area? It doesn't,
+  since the next scan or start would take the good destination for factory-bad (rule 21).
+- Should a carry-over list an unlisted source whose marker isn't all ones? It doesn't. Only a scan
+  or a start judges markers, so an erase of that block before the next one still wipes the mark.
 
 ## Rules that must always hold
 1. A chip's first scan lists exactly the blocks whose marker byte isn't all ones. A later scan lists
@@ -32,13 +30,18 @@
 14. Callers that use one chip from several threads hold a lock around each call. The package takes
     none, and the other rules depend on it.
 15. With the table on the chip, a power cut at any moment, or the loss of either copy, loses no
-    entry that was saved in both, and changes no cause. A cut alone never stops the next start, or
-    the next set-up if the first was unfinished.
+    entry that was saved in both, and changes no cause. Only a lost copy that comes back may change
+    one, as README.md's limits say. A cut alone never stops the next start, or the next set-up if
+    the first was unfinished.
 16. Saving the table writes only to that very chip's table blocks, never to a listed one, and never
     before every block is listed or has read clean.
 17. The last whole copy is never erased. Writing a copy leaves the marker all ones, and programs no
     page twice between erases.
 18. A `ChipRecord` never erases or programs a table block for the firmware.
+19. A carry-over never erases or programs its source, and one that's refused touches neither block.
+20. If a carry-over succeeds, each of those pages of the destination holds the data that was read
+    from the source, and the later pages are blank.
+21. No program clears a bit of a marker, so a carry-over leaves the destination's all ones.
 
 Rules 1 and 3 to 13 hold for a start too, with the chip's table and the memory as its store.
 
@@ -46,7 +49,7 @@ Rules 1 and 3 to 13 hold for a start too, with the chip's table and the memory a
 - A chip is the record's own only if both its serial and its geometry are the same. The store goes
   by the serial alone.
 - A mark that first shows in a later scan counts as a factory mark, unless the block was already
-  retired. Markers aren't read between scans.
+  retired. Markers aren't checked between scans.
 - Retiring a block doesn't mark it, so other software that reads the markers won't see it.
 - A scan stops at the first unlisted block that it can't read, or whose spare area has the wrong
   size. The marks that it saw until then stay saved.
@@ -65,8 +68,14 @@ Rules 1 and 3 to 13 hold for a start too, with the chip's table and the memory a
 - With two records of one chip, one lists what the other added only once a call of its own names
   that block. It won't write to the block in the meantime.
 - The package doesn't track which pages are programmed, so programming one twice isn't refused.
+- A first page that's all ones apart from its marker counts as blank, and isn't carried over.
+- If the chip changes once a carry-over has erased its destination, or the store comes to list that
+  block, the call stops with a `ChipFault`. A `Refusal` would say that the block is as it was.
 
 ## Other rules, with the table on the chip
+- A `ChipRecord` and a `ScanRecord` are separate types, so firmware provides only the one's ports.
+- A copy with the chip's serial but another geometry is another chip's. So a driver that changes the
+  geometry it reports finds no table.
 - A start reads every marker before it says that there's no table, or names a table block whose data
   it couldn't read. So it holds the marks either way, and an unreadable marker is named first.
 - A data area of the wrong size counts as no copy. If there's no whole copy, and the block isn't
