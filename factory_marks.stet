@@ -4,7 +4,7 @@ pub module
 
 must not panic
 
-part memory, on_chip, saving
+part carry_over, memory, on_chip, saving
 
 import ./bad_blocks { Table }
 import ./copy_format
@@ -102,6 +102,8 @@ pub type Refusal =
   | reserved(Size)
   | too_few_blocks
   | no_table
+  | same_block(Size)
+  | too_many_pages(Size)
 
 // The chip couldn't erase or program this block, which is now in the table.
 pub data WentBad { block: Size, reason: Reason }
@@ -132,6 +134,8 @@ Refusal is Shown {
       :reserved(block) => "block {block} is reserved for the bad-block table"
       :too_few_blocks => "the chip has fewer than the four blocks that its table needs"
       :no_table => "the chip has no bad-block table"
+      :same_block(block) => "block {block} can't be carried over to itself"
+      :too_many_pages(pages) => "a block has fewer than {pages} pages"
     }
   }
 }

@@ -15,6 +15,8 @@ test message {
   :reserved(12)         => "block 12 is reserved for the bad-block table"
   :too_few_blocks       => "the chip has fewer than the four blocks that its table needs"
   :no_table             => "the chip has no bad-block table"
+  :same_block(4)        => "block 4 can't be carried over to itself"
+  :too_many_pages(5)    => "a block has fewer than 5 pages"
 }
 
 test "a failure says what failed, and why" {
