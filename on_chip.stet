@@ -126,6 +126,19 @@ pub fn ChipRecord.program(edit self, block: Size, page: Size, data: [u8], spare:
   }
 }
 
+// Erases the destination, and gives it the source's first pages. Neither may be a table block.
+pub fn ChipRecord.carry_over(edit self, source: Size, destination: Size, pages: Size)
+    fails Refusal | WentBad | ChipFault | StoreFault uses Chip, Memory {
+  @check_not_reserved(source)
+  @check_not_reserved(destination)
+  with Store = @store() {
+    @scanned.carry_over(source, destination, pages) catch failure {
+      if failure is WentBad(_) | Refusal(:bad_block(_)) { @save_if_held(destination) }
+      fail failure
+    }
+  }
+}
+
 // Takes a block out of use for good, even a table block. A listed one keeps its first cause.
 pub fn ChipRecord.retire(edit self, block: Size, reason: Reason)
     fails Refusal | ChipFault | StoreFault uses Chip, Memory {

@@ -1,11 +1,12 @@
 // Carrying a block's pages over to another block.
 
 import factory_marks {
-  BadBlock, Chip, ChipFault, ChipInfo, FakeChip, Geometry, Progress, ScanRecord, Store, StoreFault,
-  WentBad, scan, small_geometry,
+  BadBlock, Chip, ChipFault, ChipInfo, FakeChip, Geometry, Memory, Progress, Store, StoreFault,
+  WentBad, scan, small_geometry, start,
 }
+import ./either_record { Record, either_record }
 import ./helpers { factory_bad }
-import ./on_chip_helpers { retired }
+import ./on_chip_helpers { holders, retired }
 
 with factory_marks
 with Chip = FakeChip.new("a")
@@ -28,7 +29,7 @@ fn pages_of(block: Size) -> List<Page> {
   })
 }
 
-fn fill(edit record: ScanRecord, block: Size, pages: Size) {
+fn fill(edit record: Record, block: Size, pages: Size) {
   for page in 0..pages {
     record.program(block, page, "page {page} of {block}", [255, 1, 2])
   }
@@ -37,14 +38,14 @@ fn fill(edit record: ScanRecord, block: Size, pages: Size) {
 fn writes() -> Size { Chip.erase.calls.size + Chip.program.calls.size }
 
 // Makes a carry-over, and returns the pages that it programmed, in order.
-fn carry(edit record: ScanRecord, source: Size, destination: Size, pages: Size) -> List<Size> {
+fn carry(edit record: Record, source: Size, destination: Size, pages: Size) -> List<Size> {
   before = Chip.program.calls.size
   record.carry_over(source, destination, pages)
   Chip.program.calls[before..].map(call => call.args.page)
 }
 
 test "the pages before a failed program are carried over, with their spare areas" {
-  var record = scan()
+  var record = either_record()
   record.program(4, 0, "ab", [255, 1, 2])
   record.program(4, 1, "cd", [7, 8, 9])
   Chip.failing_programs.add(4)
@@ -56,11 +57,11 @@ test "the pages before a failed program are carried over, with their spare areas
   expect Chip.erased[erases..] == [5]
   expect pages_of(5) == [page_of("ab", [255, 1, 2]), page_of("cd", [7, 8, 9]), blank, blank]
   expect pages_of(4) == pages_of(5)
-  expect scan().bad_blocks() == [retired(4, :program_failed)]
+  expect record.table_after_restart() == [retired(4, :program_failed)]
 }
 
 test "a blank page isn't programmed, and with no pages the call only erases" {
-  var record = scan()
+  var record = either_record()
   record.program(4, 0, "ab")
   record.program(4, 2, [], [7])
   record.program(4, 3, "cd")
@@ -70,11 +71,11 @@ test "a blank page isn't programmed, and with no pages the call only erases" {
   before = writes()
   record.carry_over(4, 6, 0)
   expect Chip.erased.last() == 6 and writes() == before + 1
-  expect record.bad_blocks() == [] and scan().bad_blocks() == []
+  expect record.bad_blocks() == [] and record.table_after_restart() == []
 }
 
 test "a refused carry-over writes nothing" {
-  var record = scan(), second = scan()
+  var record = either_record(), second = record.another()
   fill(edit record, 4, 1)
   second.retire(6, :worn_out)
 
@@ -92,17 +93,17 @@ test "a refused carry-over writes nothing" {
 }
 
 test "a destination that fails is retired, and another can be tried" {
-  var record = scan()
+  var record = either_record()
   fill(edit record, 4, 1)
   Chip.failing_erases.add(5)
   Chip.failing_programs.add(6)
   expect record.carry_over(4, 5, 1) fails WentBad { block: 5, reason: :erase_failed }
   expect record.carry_over(4, 6, 1) fails WentBad { block: 6, reason: :program_failed }
-  expect scan().bad_blocks() == [retired(5, :erase_failed), retired(6, :program_failed)]
+  expect record.table_after_restart() == [retired(5, :erase_failed), retired(6, :program_failed)]
 
   record.carry_over(4, 7, 1)
   expect pages_of(7) == pages_of(4)
-  expect scan().bad_blocks() == [retired(5, :erase_failed), retired(6, :program_failed)]
+  expect record.table_after_restart() == [retired(5, :erase_failed), retired(6, :program_failed)]
 }
 
 type Area = data | spare
@@ -134,25 +135,26 @@ Flawed is Chip {
 }
 
 test "a page that can't be read, or has the wrong size, stops the call and retires nothing" {
-  var record = scan()
+  var record = either_record()
   fill(edit record, 4, 3)
   with Chip = Flawed { area: each(Area.all), flaw: each(Flaw.all) } {
     expect record.carry_over(4, 5, 3) fails ChipFault { .. }
     expect pages_of(5) == [page_of("page 0 of 4", [255, 1, 2]), blank, blank, blank]
-    expect record.bad_blocks() == [] and scan().bad_blocks() == []
+    expect record.bad_blocks() == [] and record.table_after_restart() == []
     expect record.carry_over(4, 5, 1) succeeds
   }
 }
 
 test "after a power cut at any write, the source is whole and the call can be repeated" {
-  var record = scan()
+  var record = either_record()
   fill(edit record, 4, 4)
   source = pages_of(4)
   Chip.cut_power(each(0..5), each(Progress.all))
   expect record.carry_over(4, 5, 4) fails ChipFault { reason: "the chip has lost power" }
 
   Chip.restore_power()
-  record = scan()
+  Memory.restart()
+  record = record.another()
   expect record.bad_blocks() == [] and pages_of(4) == source
   record.carry_over(4, 5, 4)
   expect pages_of(5) == source
@@ -184,7 +186,7 @@ Socket is Chip {
 }
 
 test "another chip's blank pages don't pass for the source's" {
-  var record = scan()
+  var record = either_record()
   fill(edit record, 4, 2)
 
   // The chip is identified twice before the erase, and each page takes five more commands.
@@ -194,7 +196,7 @@ test "another chip's blank pages don't pass for the source's" {
   }
 
   expect pages_of(5) == [if commands < 7 { blank } else { pages_of(4)[0] }, blank, blank, blank]
-  expect scan().bad_blocks() == []
+  expect record.table_after_restart() == []
 }
 
 const late_marker = Geometry { ..small_geometry, marker_offset: 2 }
@@ -202,29 +204,29 @@ const late_marker = Geometry { ..small_geometry, marker_offset: 2 }
 test "the source's mark isn't carried over" with Chip = FakeChip.new("a", [3], late_marker) {
   Chip.set_spare_byte(3, 0, 0, 7)
   Chip.set_spare_byte(3, 1, 2, 8)
-  var record = scan()
+  var record = either_record()
   record.carry_over(3, 5, 2)
   expect pages_of(5) == [page_of([], [7]), page_of([], [255, 255, 8]), blank, blank]
-  expect scan().bad_blocks() == factory_bad([3])
+  expect record.table_after_restart() == factory_bad([3])
 }
 
 test "a page with nothing but a mark is blank, and the mark is left for the next scan" {
-  var record = scan()
+  var record = either_record()
   Chip.set_marker(4, 0)
   expect carry(edit record, 4, 5, 4) == []
   expect record.bad_blocks() == []
-  expect scan().bad_blocks() == factory_bad([4])
+  expect record.table_after_restart() == factory_bad([4])
 }
 
 test "a carry-over writes nothing while the store can't be read" {
-  var record = scan()
+  var record = Record.with_store(scan())
   Store.is_readable = false
   expect record.carry_over(4, 5, 1) fails StoreFault { .. }
   expect writes() == 0
 }
 
 test "a destination that fails is refused, even if the store couldn't save it" {
-  var record = scan()
+  var record = Record.with_store(scan())
   fill(edit record, 4, 1)
   Chip.failing_programs.add(5)
   Store.is_writable = false
@@ -236,7 +238,7 @@ test "a destination that fails is refused, even if the store couldn't save it" {
 }
 
 test "a destination that the store comes to list partway isn't programmed" {
-  var record = scan()
+  var record = Record.with_store(scan())
   fill(edit record, 4, 2)
   Store.get.answer_next(none)
   Store.causes[("a", 5)] = :retired(:worn_out)
@@ -245,4 +247,29 @@ test "a destination that the store comes to list partway isn't programmed" {
   }
 
   expect Chip.erased == [5] and pages_of(5) == List.filled(4, blank)
+}
+
+test "a table block is refused as the source or the destination"
+    with Chip = FakeChip.new("a", [15]) {
+  var record = start(set_up: true)
+  before = writes()
+  block = each(12..16)
+  expect record.carry_over(4, block, 1) fails :reserved(block)
+  expect record.carry_over(block, 5, each(0, 1)) fails :reserved(block)
+  with Chip = FakeChip.new("b") { expect record.carry_over(block, 5, 1) fails :wrong_chip }
+  expect writes() == before
+  expect record.carry_over(11, 10, 4) succeeds
+}
+
+test "a refusal saves a destination that was only held, but never into the source" {
+  var record = start(set_up: true)
+  Chip.is_write_protected = true
+  expect record.retire(6, :worn_out) fails StoreFault { .. }
+  Chip.is_write_protected = false
+
+  before = writes()
+  expect record.carry_over(12, 6, 1) fails :reserved(12)
+  expect writes() == before
+  expect record.carry_over(4, 6, 1) fails :bad_block(retired(6, :worn_out))
+  expect holders(Chip.snapshot(), [retired(6, :worn_out)]) == [12, 13]
 }
