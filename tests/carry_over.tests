@@ -218,6 +218,36 @@ test "a page with nothing but a mark is blank, and the mark is left for the next
   expect record.table_after_restart() == factory_bad([4])
 }
 
+type Offset = Int where 0 <= it < 8
+type Pages = Int where 0 <= it <= 4
+
+// One byte that isn't left blank. With few of these, many pages are blank or nearly so.
+data Stain { is_in_source: Bool, page: Int, area: Area, offset: Offset, value: u8 }
+  where 0 <= page < 4
+
+test "the destination gets the source's pages, whatever either held" (
+  marker_offset: Offset,
+  stains: List<Stain>,
+  pages: Pages,
+) with Chip = FakeChip.new("a", [], Geometry { ..small_geometry, marker_offset }) {
+  var record = either_record()
+  for stain in stains {
+    block = if stain.is_in_source { 4 } else { 5 }
+    match stain.area {
+      :data => Chip.set_data_byte(block, stain.page, 31 - stain.offset, stain.value)
+      :spare => Chip.set_spare_byte(block, stain.page, stain.offset, stain.value)
+    }
+  }
+
+  source = pages_of(4)
+  var expected = List.filled_by(4, page => if page < pages { source[page] } else { blank })
+  expected[0].spare[marker_offset] = 0xff
+
+  expect carry(edit record, 4, 5, pages) == [0, 1, 2, 3].filter(page => expected[page] != blank)
+  expect pages_of(5) == expected and pages_of(4) == source
+  expect record.table_after_restart().all(entry => entry.block == 4)
+}
+
 test "a carry-over writes nothing while the store can't be read" {
   var record = Record.with_store(scan())
   Store.is_readable = false

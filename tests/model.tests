@@ -18,6 +18,7 @@ type Holder = boot_loader | file_system
 type Step =
   | erase(Holder, Block)
   | program(Holder, Block)
+  | carry_over(Holder, Block, Block)
   | retire(Holder, Block, Reason)
   | restart(Holder)
   | fade(Block)
@@ -76,6 +77,17 @@ test "the package agrees with a plain list" (markers: [u8?; 4], steps: List<Step
         expect outcome(() => records[Int(holder)].program(block, 0, [0, 0]))
           == model.write(block, :program_failed)
       }
+      :carry_over(holder, source, destination) => {
+        edit record = records[Int(holder)]
+        if source == destination {
+          expect record.carry_over(source, destination, 1) fails :same_block(source)
+        } else {
+          // A worn block fails the erase first, and a dead source only matters if it's read.
+          pages = if Chip.unreadable.has(source) { 0 } else { 4 }
+          expect outcome(() => record.carry_over(source, destination, pages))
+            == model.write(destination, :erase_failed)
+        }
+      }
       :retire(holder, block, reason) => {
         records[Int(holder)].retire(block, reason)
         model.add(block, :retired(reason))
@@ -102,6 +114,7 @@ test "the package agrees with a plain list" (markers: [u8?; 4], steps: List<Step
 
 type Trouble =
   | erase(Block)
+  | carry_over(Block, Block)
   | retire(Block)
   | restart
   | fade(Block)
@@ -118,6 +131,7 @@ test "whatever goes wrong, a factory-bad block isn't erased" (
   for trouble in troubles {
     match trouble {
       :erase(block) => record.erase(block) catch _ {}
+      :carry_over(source, destination) => record.carry_over(source, destination, 4) catch _ {}
       :retire(block) => record.retire(block, :worn_out) catch _ {}
       :restart => {
         record = scan() catch _ { continue }
@@ -138,6 +152,7 @@ test "whatever goes wrong, a factory-bad block isn't erased" (
 type Mishap =
   | erase(Block)
   | program(Block)
+  | carry_over(Block, Block)
   | retire(Block, Reason)
   | store_is(Bool, Bool)
   | wipe_store
@@ -151,6 +166,7 @@ test "whatever the store does, a record doesn't write to a block that it was ask
     match mishap {
       :erase(block) => record.erase(block) catch _ {}
       :program(block) => record.program(block, 0, "x") catch _ {}
+      :carry_over(source, destination) => record.carry_over(source, destination, 4) catch _ {}
       :retire(block, reason) => {
         record.retire(block, reason) catch StoreFault(_) {}
         retired.add(block)
@@ -162,7 +178,7 @@ test "whatever the store does, a record doesn't write to a block that it was ask
       :wipe_store => Store.causes.clear()
     }
 
-    if mishap is :erase(block) | :program(block) and retired.has(block) {
+    if mishap is :erase(block) | :program(block) | :carry_over(_, block) and retired.has(block) {
       expect Chip.erase.calls.size + Chip.program.calls.size == writes
     }
   }

@@ -71,7 +71,11 @@ fn has_two_copies(chip: FakeChip, entries: Map<Size, Cause>) -> Bool {
   reserved.count(block => gives(chip, reserved.filter(other => other != block), entries)) >= 2
 }
 
-type Call = retire(Holder, Block, Reason) | erase(Holder, Own) | start(Holder)
+type Call =
+  | retire(Holder, Block, Reason)
+  | erase(Holder, Own)
+  | carry_over(Holder, Own, Own)
+  | start(Holder)
 
 type Step =
   | call(Call)
@@ -98,6 +102,7 @@ test "no cut or lost copy loses a saved entry, changes its cause or stops a star
     match step {
       :call(call) | :cut(call, _, _) => {
         if call is :retire(_, block, _) { may_be_bad.add(block) }
+        if call is :carry_over(_, source, _) { Chip.chip.set_data_byte(source, 0, 0, 0) }
 
         promised = make(call, edit records)
       }
@@ -166,6 +171,11 @@ fn make(call: Call, edit records: [ChipRecord]) -> Size? {
     }
     :erase(holder, block) => records[Int(holder)].erase(block) catch failure {
       if failure is WentBad(_) { return block }
+    }
+    :carry_over(holder, source, destination) => {
+      records[Int(holder)].carry_over(source, destination, 4) catch failure {
+        if failure is WentBad(_) { return destination }
+      }
     }
     :start(holder) => records[Int(holder)] = start() catch StoreFault(_) { return none }
   }

@@ -2,10 +2,11 @@
 
 import factory_marks {
   BadBlock, Cause, Chip, ChipFault, ChipInfo, FakeChip, FakeStore, Geometry, GoodBlock, Memory,
-  Reason, SharedRam, Store, StoreFault, UnlistedBlock, scan, small_geometry, start,
+  Reason, SharedRam, Store, StoreFault, UnlistedBlock, WentBad, scan, small_geometry, start,
 }
 import tasks
-import ./on_chip_helpers { holders, new_chip }
+import ./either_record { Record, either_record }
+import ./on_chip_helpers { holders, new_chip, retired }
 
 shared type Board { chip: FakeChip, store: FakeStore = FakeStore {}, saved: List<Size> = [] }
 
@@ -106,4 +107,27 @@ test "tasks that set up and retire at the same time agree on the chip's own tabl
   expect tables[0].map(entry => entry.block) == [0, 1, 2, 3, 7, 12]
   expect tables.all(entries => entries == tables[0])
   expect holders(Chip.chip, tables[0]) == [13, 14]
+}
+
+// Tries block 7 first, as the other tasks do. Returns whether this is the task that saw it go bad.
+fn move_block(first: Record, source: Size) -> Bool {
+  var record = first.another(), saw_it_fail = false
+  record.program(source, 0, "from {source}")
+  _ = tasks.sleep(1ms)
+  record.carry_over(source, 7, 1) catch failure { saw_it_fail = failure is WentBad(_) }
+
+  _ = tasks.sleep(1ms)
+  record.carry_over(source, source + 4, 1)
+  saw_it_fail
+}
+
+test "tasks that carry pages over at the same time write to a failing block once"
+    with Chip, Store = Board { chip: new_chip() }, Memory = SharedRam.new() {
+  first = either_record()
+  Chip.chip.failing_programs.add(7)
+  sources: List<Size> = [0, 1, 2]
+  saw_it_fail = simulate(only: [], () => tasks.map(sources, source => move_block(first, source)))
+  expect saw_it_fail.count(saw => saw) == 1 and Chip.chip.erased.count(block => block == 7) == 1
+  expect sources.all(source => Chip.read_data(source + 4, 0).starts_with("from {source}"))
+  expect first.table_after_restart() == [retired(7, :program_failed)]
 }
