@@ -554,7 +554,7 @@ pub fn ScanRecord.erase(edit self, block: Size) fails Refusal | WentBad | ChipFa
   claim if fails WentBad(bad) { bad.block == block and bad.reason == :erase_failed }
   claim Chip.erase returned :failed or @learned_only_from_store(block, old self)
   claim if Chip.erase returned :failed { @cause(block) == :retired(:erase_failed) }
-  claim if succeeds { @cause(block) is none }
+  claim if succeeds { @cause(block) is none and Store.put never called }
   claim @differs_only_at(block, old self)
 
   @check_block(block)
@@ -597,7 +597,7 @@ pub fn ScanRecord.program(edit self, block: Size, page: Size, data: [u8], spare:
   claim if fails WentBad(bad) { bad.block == block and bad.reason == :program_failed }
   claim Chip.program returned :failed or @learned_only_from_store(block, old self)
   claim if Chip.program returned :failed { @cause(block) == :retired(:program_failed) }
-  claim if succeeds { @cause(block) is none }
+  claim if succeeds { @cause(block) is none and Store.put never called }
   claim @differs_only_at(block, old self)
 
   @check_block(block)

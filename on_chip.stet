@@ -129,6 +129,29 @@ pub fn ChipRecord.program(edit self, block: Size, page: Size, data: [u8], spare:
 // Erases the destination, and gives it the source's first pages. Neither may be a table block.
 pub fn ChipRecord.carry_over(edit self, source: Size, destination: Size, pages: Size)
     fails Refusal | WentBad | ChipFault | StoreFault uses Chip, Memory {
+  claim before Chip.erase(target) {
+    target.block != source and (old self).may_write(target.block, destination)
+  }
+
+  claim before Chip.program(target, _, _, _) {
+    target.block != source and (old self).may_write(target.block, destination)
+  }
+
+  claim if is_reserved(@chip(), source) or is_reserved(@chip(), destination) {
+    fails and wrote_nothing()
+  }
+
+  claim if fails Refusal(:reserved(named)) {
+    (named == source or named == destination) and is_reserved(@chip(), named)
+  }
+
+  claim if fails WentBad(_) { @cause(destination) is not none }
+
+  // A success is that of the call above it, and nothing else was written.
+  claim if succeeds {
+    ScanRecord.carry_over(_, source, destination, pages) returned _ and ScanRecord.save never called
+  }
+
   @check_not_reserved(source)
   @check_not_reserved(destination)
   with Store = @store() {
