@@ -12,6 +12,10 @@ pub fn ScanRecord.carry_over(edit self, source: Size, destination: Size, pages: 
 
   claim before Chip.erase(target) { target.block != source }
   claim before Chip.program(target, _, _, _) { target.block != source }
+  claim before Chip.read_data(block, page) { block == source and page < pages and is_valid }
+  claim before Chip.read_spare(block, page) { block == source and page < pages and is_valid }
+  claim before Chip.program { read_only_spares_of(source) }
+  claim read_only_spares_of(source)
 
   // The destination is erased once, and then gets some of the source's pages, lowest first.
   claim before Chip.erase(target) {
@@ -115,6 +119,11 @@ spec fn was_carried(geometry: Geometry, source: Size, page: Int) -> Bool {
   }
 
   Chip.program(_, page) returned :done or (has_no_data and has_no_spare)
+}
+
+// proved.stet needs this, to tell a carry-over's reads of a marker from a scan's.
+spec fn read_only_spares_of(source: Size) -> Bool {
+  every Chip.read_spare(block, _) returned _ { block == source }
 }
 
 spec fn is_marker(geometry: Geometry, page: Int, at: Int) -> Bool {

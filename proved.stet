@@ -10,6 +10,7 @@ pub type Step =
   | list(Size)
   | erase(Size, Size)
   | program(Size, Size, Size, List<u8>, List<u8>)
+  | carry_over(Size, Size, Size, Size)
   | retire(Size, Size, Reason)
   | restart
 
@@ -52,13 +53,16 @@ pub fn live_on_one_chip(
   take records: List<ScanRecord>,
   steps: [Step],
 ) {
-  // Once a block's mark has been read, even by a scan that then failed, it's never written,
+  // Once a scan has read a block's mark, even one that then failed, the block is never written,
   // unless the firmware was told that the mark isn't saved, and hasn't had it listed.
   claim before Chip.erase(target) { spares_the_mark(target.block, chip, block) }
   claim before Chip.program(target, _, _, _) { spares_the_mark(target.block, chip, block) }
 
   var held = records, failures = List<UnlistedBlock>()
   for step in steps {
+    invariant not (is_only_chip(chip) and factory_marks.is_marked(chip, block) returned true)
+      or was_saved(chip.serial, block)
+      or was_named_as_unsaved(chip, block)
     invariant not has_shown_mark(chip, block)
       or was_saved(chip.serial, block)
       or was_named_as_unsaved(chip, block)
@@ -79,6 +83,11 @@ fn take_step(edit records: List<ScanRecord>, edit failures: List<UnlistedBlock>,
     :program(at, block, page, data, spare) => if edit records.get(at) is some(record) {
       record.program(block, page, data, spare) catch WentBad(_) {
         note_went_bad(record.chip().serial, block)
+      }
+    }
+    :carry_over(at, source, destination, pages) => if edit records.get(at) is some(record) {
+      record.carry_over(source, destination, pages) catch WentBad(_) {
+        note_went_bad(record.chip().serial, destination)
       }
     }
     :retire(at, block, reason) => if edit records.get(at) is some(record) {
@@ -112,14 +121,20 @@ spec fn spares_the_mark(written: Size, chip: ChipInfo, block: Size) -> Bool {
 }
 
 spec fn has_shown_mark(chip: ChipInfo, block: Size) -> Bool {
-  is_only_chip = every Chip.identify returned connected { connected == chip }
   is_marked = any Chip.read_spare(read_block, _) returned spare {
     read_block == block
       and spare.size == chip.geometry.spare_size
       and spare[chip.geometry.marker_offset] != 0xff
   }
 
-  is_only_chip and is_marked
+  // A carry-over reads its source's spare areas too, but only a scan judges a marker.
+  is_from_a_scan = ScanRecord.carry_over(_, block) never called
+    or factory_marks.is_marked(chip, block) returned true
+  is_only_chip(chip) and is_marked and is_from_a_scan
+}
+
+spec fn is_only_chip(chip: ChipInfo) -> Bool {
+  every Chip.identify returned connected { connected == chip }
 }
 
 spec fn was_named_as_unsaved(chip: ChipInfo, block: Size) -> Bool {

@@ -34,6 +34,7 @@ const every_kind_of_step: List<Step> = [
   :scan,
   :retire(0, 0, :worn_out),
   :program(1, 2, 0, [7], []),
+  :carry_over(0, 1, 0, 4),
   :restart,
   :scan_in_order([2, 1, 0]),
   :erase(0, 1),
