@@ -29,6 +29,7 @@ pub fn ScanRecord.carry_over(edit self, source: Size, destination: Size, pages: 
     target.block == destination
       and (old self).may_write(destination)
       and last Chip.erase returned :done
+      and Chip.program never failed
       and page < pages
       and suits_page(geometry, page, data, spare)
       and is_page_that_was_read(geometry, source, page, data, spare)
@@ -46,6 +47,10 @@ pub fn ScanRecord.carry_over(edit self, source: Size, destination: Size, pages: 
   }
 
   claim if a_page_was_unreadable(geometry) { fails ChipFault(_) }
+  claim if a_port_failed() or Chip.erase failed _ or Chip.program failed _ {
+    fails ChipFault(_) or fails StoreFault(_)
+  }
+
   claim if fails ChipFault(_) or fails StoreFault(_) { (old self).had_trouble_with(destination) }
 
   claim if fails WentBad(bad) {

@@ -147,7 +147,7 @@ pub fn ChipRecord.carry_over(edit self, source: Size, destination: Size, pages: 
 
   claim if fails WentBad(_) { @cause(destination) is not none }
 
-  // A success is that of the call above it, and nothing else was written.
+  // So what's proved of the pages for a ScanRecord holds here too.
   claim if succeeds {
     ScanRecord.carry_over(_, source, destination, pages) returned _ and ScanRecord.save never called
   }
