@@ -130,6 +130,44 @@ read back, or the table won't fit.
   escape being erased. Even then it only wins after more faults, as when it lists the later copy's
   block and the second copy is lost too.
 
+## When a program fails
+The block is retired, but its earlier pages can still be read. `carry_over` moves them to another
+block, with their spare areas. This tries free blocks until one takes those pages and the new one.
+It works just the same with a `ChipRecord`:
+
+```stet
+import flash/factory_marks { Refusal, ScanRecord, WentBad }
+
+// Programs a page, and returns the block that now has it and the pages before it.
+fn program_or_move(
+  edit record: ScanRecord,
+  edit free_blocks: List<Size>,
+  block: Size,
+  page: Size,
+  data: [u8],
+  spare: [u8],
+) -> Size {
+  var target = block
+  loop {
+    {
+      // The pages always come from the first block, since a later one may have only some of them.
+      if target != block { record.carry_over(block, target, page) }
+      record.program(target, page, data, spare)
+    } catch failure {
+      if failure is not WentBad(_) | Refusal(:bad_block(_)) { fail failure }
+      target = free_blocks.pop() else fail failure
+      continue
+    }
+
+    return target
+  }
+}
+```
+
+The marker byte isn't carried over, since it would make a good destination look factory-bad. A
+carry-over that fails partway leaves the destination with only some of the pages, or part of one.
+The source is as it was, so you can repeat the call.
+
 ## Calls
 | Call | What it does |
 |-|-|
@@ -140,20 +178,20 @@ read back, or the table won't fit.
 | `unlisted.list_in_memory()` | Does what `list` does, for a failed start. The entry is held until the next start saves it. |
 | `record.erase(block)` | Erases a good block. |
 | `record.program(block, page, data, spare)` | Programs a page of a good block. `spare` is optional, and has to leave the marker all ones. |
+| `record.carry_over(source, destination, pages)` | Erases the destination, and gives it that many pages from the start of the source, lowest first, with their spare areas. A page that's all ones isn't programmed, so you can still use it. The source may be listed. It's refused as an erase of the destination would be, for a source that doesn't exist, is reserved or is the destination (`:same_block`), and for `:too_many_pages`. |
 | `record.retire(block, reason)` | Adds a block to the table. A listed block keeps its first cause. If the store fails, so does the call, but this record still refuses the block. |
 | `record.bad_blocks()`, `record.cause(block)` | The table, lowest block first, or one block's entry. |
 | `record.chip()` | The serial and geometry of the chip that was scanned. |
-| `record.reserved_blocks()` | A `ChipRecord`'s four table blocks. You can retire one, but not erase or program it. |
+| `record.reserved_blocks()` | A `ChipRecord`'s four table blocks. You can retire one, but not erase or program it, or carry pages to or from it. |
 
-To read a page, call `Chip.read_data` or `Chip.read_spare` yourself. That works on a bad block too,
-so you can move its data.
+To read a page, call `Chip.read_data` or `Chip.read_spare` yourself. That works on a bad block too.
 
 | Failure | What happened |
 |-|-|
 | `Refusal` | The call was turned down, as for `:wrong_chip`, `:bad_block(entry)`, `:reserved(block)`, `:no_table` or `:too_few_blocks`. Your block is as it was. |
 | `WentBad` | The chip reported that the erase or program failed. The block is now in the table. |
 | `UnlistedBlock` | A scan or a start stopped at `block` of `chip`. Its `problem` is `:unreadable(fault)` if the read failed and the same chip still answered, or `:mark_not_saved(fault)` if the store couldn't save its mark. |
-| `ChipFault` | The driver couldn't carry out a command, a page had the wrong size, or the chip changed during a scan or a start. No block is retired for that. |
+| `ChipFault` | The driver couldn't carry out a command, a page had the wrong size, or the chip changed during a scan, a start or a carry-over. No block is retired for that. |
 | `StoreFault` | The store failed, or the chip's own table couldn't be written, so a change to the table may not be saved. Repeat the call. |
 
 ## What you provide
@@ -200,6 +238,13 @@ that `:undone`, `:half_done` or `:done`. For a restart, call `Chip.restore_power
   the chip has just identified itself as the record's, and only if neither the record nor the store
   lists the block.
 - A program passes on your bytes unchanged, and never one that would clear a bit of the marker.
+- A carry-over never erases or programs its source, and one that's refused writes nothing. It erases
+  the destination once, on an erase's terms. Then it programs only that block, and only the pages
+  that you asked for, lowest first and each at most once. Each gets the bytes just read from that
+  page of the source, but with the marker all ones, and isn't programmed if those are all ones.
+- If a carry-over succeeds, the chip reported the erase done, and each of those pages was either
+  programmed or read as blank. A page that can't be read or has the wrong size fails it with a
+  `ChipFault`. It retires only the destination, and only if the chip fails the erase or a program.
 - An erase or a program that the chip fails leaves the block in the record, with that cause. So does
   a `retire` once the record's chip has answered, whatever the store does, though a cause that the
   record has or the store shows comes first. No call removes a record's entry or changes its cause.
@@ -217,7 +262,7 @@ and any number of records and chips. These assume that the store doesn't lose or
 - Once a scan has listed a block, a `retire` or a `list` of it has succeeded, or a call has failed
   with `WentBad`, no record ever erases or programs it. If the next start's `scan()` succeeds, it
   lists the block, with the cause that any earlier scan gave it.
-- With a single chip, a block is never erased or programmed once its mark has been read, even by a
+- With a single chip, a block is never erased or programmed once a scan has read its mark, even a
   scan that then failed. That leaves out a mark that a scan named as unsaved, until a `list` of it
   succeeds.
 
@@ -234,6 +279,8 @@ give both the same answers.
 - Your erase or program of a reserved block fails and writes nothing, and no other block is refused
   as reserved. Apart from a save, a call writes only to the block that you named, on the record's
   own chip, and only if neither the record nor the memory lists it.
+- A carry-over never erases or programs its source, even to save. One from or to a reserved block
+  fails and writes nothing. It succeeds only if the carry-over above does, and writes nothing more.
 - A `WentBad`, or a `retire` that succeeds or fails with a `StoreFault`, leaves the block in the
   record. No call removes a record's entry or changes its cause, and none panics.
 - The rule that picks a save's next step erases a whole copy only if another good block has the new
@@ -242,8 +289,9 @@ give both the same answers.
 
 **Checked by the compiler,** for the whole package and any function that's added to it:
 - Apart from a save of the chip's own table, only `record.erase` erases, and only `record.program`
-  programs. Only those, `retire`, the scans and `start` call `Table.add`. Only they and `list` call
-  `Store.put`, and only the scans and `start` call `Table.new`.
+  programs. A carry-over goes through those two. Only they, `retire`, the scans and `start` call
+  `Table.add`. Only those and `list` call `Store.put`, and only the scans and `start` call
+  `Table.new`.
 - A scan asks the chip only for its identity and its spare areas, and `list` and `list_in_memory`
   only for its identity.
 - No code outside the package can make a record, a `GoodBlock` or an `UnlistedBlock`, or call
@@ -264,9 +312,10 @@ test/forgery.sh and test/other_routes.sh try to get around those.
   table from any record. No claim would notice, so read any that's added to those files.
 
 **Only tested:** tasks that share a chip on one thread, that a retired block still has your reason
-after a restart, which `Refusal` you get if several apply or an order is wrong, that a fault is
-blamed on the right port, that `scan_in_order` reads in your order, the start-up loop, the messages,
-the fakes and the demo. Nothing has run on real hardware.
+after a restart, which `Refusal` you get from a carry-over, or if several apply or an order is wrong,
+that a fault is blamed on the right port, that `scan_in_order` reads in your order, that a
+carry-over notices a chip that's swapped while it reads, the start-up and recovery loops, the
+messages, the fakes and the demo. Nothing has run on real hardware.
 
 With the table on the chip, all that spans several calls is only tested: that an entry and its cause
 outlast a restart, a power cut or a lost copy, that a cut doesn't stop the next start, and that two
