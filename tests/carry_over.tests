@@ -248,6 +248,18 @@ test "the destination gets the source's pages, whatever either held" (
   expect record.table_after_restart().all(entry => entry.block == 4)
 }
 
+const large = Geometry { blocks: 2048, pages_per_block: 256, data_size: 4096, spare_size: 224 }
+
+test "a full block of a real size is carried over" with Chip = FakeChip.new("a", [], large) {
+  var record = either_record()
+  for page in 0..256 { record.program(4, page, "page {page}", [255, u8(page)]) }
+  record.carry_over(4, 2043, 256)
+  for page in 0..256 {
+    expect Chip.read_data(2043, page) == padded("page {page}", 4096)
+    expect Chip.read_spare(2043, page) == padded([255, u8(page)], 224)
+  }
+}
+
 test "a carry-over writes nothing while the store can't be read" {
   var record = Record.with_store(scan())
   Store.is_readable = false
