@@ -213,9 +213,9 @@ and make each call, even a scan or a `list`, in one of its methods. It isn't eno
 driver and the store.
 
 In tests, `FakeChip.new(serial, marked, geometry)` makes a chip of any size. It can change a marker
-(`set_marker`), fail erases or programs (`failing_erases`, `failing_programs`), and have driver faults
-(`unreadable`, `is_write_protected`, `is_connected`), and `erased` lists its erases. `FakeStore` can
-fail too. Both are in factory_marks.fakes.
+(`set_marker`), fail erases or programs (`failing_erases`, `failing_programs`), and have driver
+faults (`unreadable`, `is_write_protected`, `is_connected`), and `erased` lists its erases.
+`FakeStore` can fail too. Both are in factory_marks.fakes.
 
 `cut_power(writes_before, progress)` cuts the fake's power in a later erase or program, and leaves
 that `:undone`, `:half_done` or `:done`. For a restart, call `Chip.restore_power()` and
@@ -312,8 +312,8 @@ test/forgery.sh and test/other_routes.sh try to get around those.
   table from any record. No claim would notice, so read any that's added to those files.
 
 **Only tested:** tasks that share a chip on one thread, that a retired block still has your reason
-after a restart, which `Refusal` you get from a carry-over, or if several apply or an order is wrong,
-that a fault is blamed on the right port, that `scan_in_order` reads in your order, that a
+after a restart, which `Refusal` you get from a carry-over, or if several apply or an order is
+wrong, that a fault is blamed on the right port, that `scan_in_order` reads in your order, that a
 carry-over notices a chip that's swapped while it reads, the start-up and recovery loops, the
 messages, the fakes and the demo. Nothing has run on real hardware.
 
