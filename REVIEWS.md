@@ -1,0 +1,64 @@
+# Reviews
+
+## 2027-01-07, at bef9aba
+Two bugs, both with the table on the chip. I found none with a store, or in `carry_over`.
+
+**Tried:** README.md's samples in a project that imports the package, the demo, all 256 marker
+values with a repeating order, and changing a `GoodBlock` in a driver. I ran 12,000 random lives of
+retires, restarts and power cuts, with failing table blocks, passing read faults or both. Without
+the read faults, none lost an entry. A chip of a million blocks and 21,000 entries sets up in 50 ms,
+and takes 10 ms a retire. I didn't try threads.
+
+Each case below starts with `FakeChip.new("a")`, which has 16 blocks, and sets it up. Each start is
+README.md's start-up loop, and each restart calls `Memory.restart()`.
+
+### Bug 1: after one failed read, a start erases the only up-to-date copy
+1. Add block 12 to `failing_erases`, and retire block 6. The copies move to 13 and 14.
+2. Mark block 3, restart and start, and let the mark fade. Both copies now list 3, 6 and 12.
+3. Call `cut_power(0, :done)`, and retire block 7, which fails. Block 14 has the copy that's left.
+4. Restore the power, restart and start. Wrap the driver so that the first `read_data` of block 14
+   fails with a `ChipFault`. Every later read works.
+5. Restart and start with no faults. Erase blocks 3 and 6.
+
+**Right:** block 14 isn't erased in step 4, and step 5 lists 3, 6 and 12 and refuses both erases.
+NOTES.md's rule 17 says that the last whole copy is never erased, and SPEC.md that a factory-bad
+block never is. That's what happens without the failed read. It also happens if block 12 never
+fails and the failed read is of 13, which then has the last copy.
+
+**Seen:** step 4 erases block 14, and returns a record with an empty table and no failure. Step 5's
+table is empty too, and **factory-bad block 3 and retired block 6 are erased.** README.md warns that
+a start may take an old copy for the table once both are lost. Here a good copy was still on the
+chip, until the start destroyed it.
+
+It needs no power cut. On a chip with 15 marked, do step 1, add 13 to `failing_programs`, and retire
+block 7, which fails. Restart and start, and then do step 4. Block 6 leaves the table for good.
+
+### Bug 2: a start with nothing new to save erases both copies that it can't read
+1. Use a chip with block 15 marked. Retire block 12, and then block 6. The copies are in 13 and 14.
+2. Restart, and start with `unreadable_data` set to 13 and 14.
+3. Clear `unreadable_data`, restart and start. Erase block 6.
+
+**Right:** step 2 leaves 13 and 14 alone, so step 3 lists 6, 12 and 15, and refuses the erase.
+NOTES.md says that a save leaves the unreadable blocks "if there are several and it has nothing
+new". It does leave them if block 15 isn't marked.
+
+**Seen:** step 2 erases 13 and 14, and succeeds. Step 3 lists only 15, and block 6 is erased.
+
+### For the owner to decide
+I saw each of these. README.md or NOTES.md gives the rule behind each, but it could hurt a user.
+- **An old copy passes for the table, with no warning.** That includes one in a good table block,
+  though README.md names only listed ones. Retire block 6 while the data of 12 and 13 can't be read,
+  and later start while that of 14 and 15 can't. The record's table is empty, and it erases block 6.
+  In such a state, retiring a new block erases the unreadable copies, so the loss is permanent.
+- **A chip that can't save its table gets stuck.** With one good table block left, README.md's
+  `program_or_move` fails with a `StoreFault` on every try and moves nothing, though `carry_over`
+  itself works. With that or a full table, one flipped bit in an unlisted block's marker fails the
+  start, and so leaves firmware with no record.
+- **An unsaved entry is forgotten, and its block can be erased.** That's a mark that fades after a
+  cut set-up or a dropped `UnlistedBlock`, and a failed retire that's followed by a restart.
+- **A lost table frees its blocks.** That follows a wiped store, or setting up after both copies are
+  damaged. A `ScanRecord` on a chip that keeps its own table can erase both copies.
+- **A driver that fails many reads costs those blocks for good.** With blocks 0 to 11 unreadable for
+  one boot, the start-up loop listed all 12.
+- **A mark on a carry-over's unlisted source isn't listed,** so erasing that block next wipes it.
+- **A chip that's swapped just after `identify` is erased,** even its factory-bad block.
