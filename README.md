@@ -280,18 +280,25 @@ give both the same answers.
   as reserved. Apart from a save, a call writes only to the block that you named, on the record's
   own chip, and only if neither the record nor the memory lists it.
 - A carry-over never erases or programs its source, even to save. One from or to a reserved block
-  fails and writes nothing. It succeeds only if the carry-over above does, and writes nothing more.
+  fails and writes nothing. One that succeeds has carried the pages over as it does with a store.
+  That it then leaves the destination alone is only tested.
 - A `WentBad`, or a `retire` that succeeds or fails with a `StoreFault`, leaves the block in the
   record. No call removes a record's entry or changes its cause, and none panics.
-- The rule that picks a save's next step erases a whole copy only if another good block has the new
-  table, or all of that copy's blocks. It finishes only when two good blocks have the new table.
-  Keeping track of what each block holds is only tested.
+- A save plans to erase a copy that it has read only if another good block has the new table, or
+  lists every block that the copy does. It plans to finish only when two good blocks have the new
+  table. That it follows the plan, and keeps track of what each block holds, is only tested.
+  **A copy that couldn't be read isn't covered, and can be erased even if it's the only one that's
+  up to date** (see REVIEWS.md).
+
+A `ChipRecord`'s calls go through a `ScanRecord`'s, but no other rule above is proved of them. For
+example, it isn't proved that an erase or a program that succeeds has reached the chip once and with
+your bytes, that no fault is hidden, or that a good block isn't refused.
 
 **Checked by the compiler,** for the whole package and any function that's added to it:
 - Apart from a save of the chip's own table, only `record.erase` erases, and only `record.program`
-  programs. A carry-over goes through those two. Only they, `retire`, the scans and `start` call
-  `Table.add`. Only those and `list` call `Store.put`, and only the scans and `start` call
-  `Table.new`.
+  programs. A carry-over goes through those two.
+- Only a scan or a start makes a new table. Only those, an erase, a program, a retire or a save adds
+  to one, and the only other call that writes to the store is `list`.
 - A scan asks the chip only for its identity and its spare areas, and `list` and `list_in_memory`
   only for its identity.
 - No code outside the package can make a record, a `GoodBlock` or an `UnlistedBlock`, or call
@@ -319,6 +326,7 @@ messages, the fakes and the demo. Nothing has run on real hardware.
 
 With the table on the chip, all that spans several calls is only tested: that an entry and its cause
 outlast a restart, a power cut or a lost copy, that a cut doesn't stop the next start, and that two
-records see each other's entries. So are the bytes of a copy, when a call saves, that a save ends,
-and that no page is programmed twice. The tests cut a retire, a restore and a set-up at every write,
-and run generated lives of cuts, lost copies and failing blocks.
+records see each other's entries. So are the bytes of a copy, that a `Ram` keeps what it's given,
+when a call saves, that a save ends, and that no page is programmed twice. The tests cut a retire, a
+restore and a set-up at every write, and run generated lives of cuts, lost copies and failing
+blocks.
