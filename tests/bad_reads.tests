@@ -1,9 +1,11 @@
 // A read of a table block's data goes wrong, and the next one is right.
 
-import factory_marks { Chip, Memory, Ram, StoreFault, start }
-import ./glitches { Glitch, glitch_in_data }
+import factory_marks {
+  Chip, ChipRecord, FakeChip, Geometry, Memory, Progress, Ram, StoreFault, start,
+}
+import ./glitches { Glitch, Glitchy, glitch_in_data }
 import ./helpers { factory_bad }
-import ./on_chip_helpers { new_chip, retired, table_after_restart }
+import ./on_chip_helpers { geometry, new_chip, retired, table_after_restart }
 
 with Chip = new_chip(), Memory = Ram.new()
 
@@ -66,4 +68,96 @@ test "a retire doesn't erase the last whole copy" with Chip = new_chip([3]) {
   Chip.restore_power()
   expect not Chip.erased[erases..].has(12)
   expect table_after_restart() == factory_bad([3]) + [worn_6, retired(7, :worn_out)]
+}
+
+// Blocks 0 to 2 are the firmware's, and a copy takes from one page to all four.
+const seven_blocks = Geometry { ..geometry, blocks: 7, data_size: 16 }
+type Block = Int where 0 <= it < 7
+type Reserved = Int where 3 <= it < 7
+type Writes = Int where 0 <= it < 10
+
+type Call = retire(Block) | erase(Block) | start(Bool) | restart
+
+type Board { chip: FakeChip, ram: Ram, record: ChipRecord }
+
+fn Board.new() -> Board {
+  var chip = FakeChip.new("a", [], seven_blocks), ram = Ram.new()
+  record = with Chip = edit chip, Memory = edit ram { start(set_up: true) }
+  Board { chip, ram, record }
+}
+
+// Returns the call's failure, or else the record's table.
+fn Board.answer(edit self, call: Call, take driver: Glitchy) -> Text {
+  with Chip = edit @chip, Chip = edit driver, Memory = edit @ram {
+    match call {
+      :retire(block) => @record.retire(block, :worn_out)
+      :erase(block) => @record.erase(block)
+      :start(set_up) => @record = start(set_up)
+      :restart => {
+        Memory.restart()
+        @record = start()
+      }
+    }
+  } catch failure {
+    return "{failure}"
+  }
+
+  "{@record.bad_blocks()}"
+}
+
+// A bad read, and how many right ones of that block come before it.
+type Gap = Int where 0 <= it < 4
+data BadRead { block: Reserved, gap: Gap, glitch: Glitch }
+
+// The read after each bad one is right. A block may fail or have the wrong size any number of
+// times, but gives wrong bytes just once.
+fn driver_with(bad_reads: [BadRead]) -> Glitchy {
+  var driver = Glitchy {}, has_lied = Set<Size>()
+  for bad in bad_reads {
+    if bad.glitch is :flip(_) | :from(_) and not has_lied.add(bad.block) { continue }
+    edit coming = driver.data_reads.get_or_insert(bad.block, [])
+    coming.grow_by(bad.gap, none)
+    coming.extend([bad.glitch, none])
+  }
+
+  driver
+}
+
+type BadReads = List<BadRead> where it.size <= 12
+
+type Step =
+  | call(Call, BadReads)
+  | cut(Writes, Progress)
+  | mark(Block)
+  | fade(Block)
+  | fail_erases(Block)
+  | fail_programs(Reserved)
+  | damage(Reserved)
+  | hide(Reserved)
+  | show_all
+
+type Life = List<Step> where it.size <= 30
+
+test "a bad read changes no answer and no write, if the next is right" (steps: Life) {
+  var steady = Board.new(), shaky = Board.new()
+  for step in steps {
+    match step {
+      :call(call, bad_reads) => {
+        expect shaky.answer(call, driver_with(bad_reads)) == steady.answer(call, Glitchy {})
+        expect shaky.record.bad_blocks() == steady.record.bad_blocks()
+        expect shaky.chip == steady.chip
+        steady.chip.restore_power()
+      }
+      :cut(writes, progress) => steady.chip.cut_power(writes, progress)
+      :mark(block) => steady.chip.set_marker(block, 0)
+      :fade(block) => steady.chip.set_marker(block, 0xff)
+      :fail_erases(block) => steady.chip.failing_erases.add(block)
+      :fail_programs(block) => steady.chip.failing_programs.add(block)
+      :damage(block) => steady.chip.set_data_byte(block, 0, 0, 0)
+      :hide(block) => steady.chip.unreadable_data.add(block)
+      :show_all => steady.chip.unreadable_data.clear()
+    }
+
+    shaky.chip = steady.chip
+  }
 }
