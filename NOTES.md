@@ -42,6 +42,8 @@
 20. If a carry-over succeeds, each of those pages of the destination holds the data that was read
     from the source, and the later pages are blank.
 21. No program clears a bit of a marker, so a carry-over leaves the destination's all ones.
+22. One bad read of a copy loses no entry, lists no block and changes no call's answer, if the next
+    read is right. A read is bad if it fails, or gives wrong bytes or the wrong size.
 
 Rules 1 and 3 to 13 hold for a start too, with the chip's table and the memory as its store.
 
@@ -78,8 +80,11 @@ Rules 1 and 3 to 13 hold for a start too, with the chip's table and the memory a
   geometry it reports finds no table.
 - A start reads every marker before it says that there's no table, or names a table block whose data
   it couldn't read. So it holds the marks either way, and an unreadable marker is named first.
-- A data area of the wrong size counts as no copy. If there's no whole copy, and the block isn't
-  listed, the start fails with a `ChipFault`, and doesn't name the block.
+- Each page of a table block is read twice, even if the first read gives a whole copy, and up to
+  four times while the bytes differ. If they still do, the copy's checksum chooses between the last
+  two. The block's data can't be read only if both the first two reads fail or have the wrong size.
+- A data area that keeps the wrong size counts as no copy. If there's no whole copy, and the block
+  isn't listed, the start fails with a `ChipFault`, and doesn't name the block.
 - A table block is refused as reserved even if it's listed. The wrong chip is refused before that.
 - The table is all the entries of all the whole copies, even one in a listed block. If they disagree
   on a cause, a copy in an unlisted block comes first, then two that are alike, then the longest.

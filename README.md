@@ -108,7 +108,8 @@ above about a driver that fails every read applies here as well.
 A call that adds an entry saves both copies before it returns. A power cut, or the loss of either
 copy, loses no entry that was in both. A table block that fails is retired, and another is used.
 Saving fails with a `StoreFault` if the driver can't write, fewer than two table blocks are good and
-read back, or the table won't fit.
+read back, or the table won't fit. Each page of a copy is read at least twice, so a read that fails,
+or gives wrong bytes or the wrong size, changes nothing if the next is right.
 
 **Limits**
 - **How many entries fit.** A copy has to fit in the data areas of one block, and takes 16 bytes and
@@ -122,6 +123,8 @@ read back, or the table won't fit.
   finds only the marks that still read, so it takes retired and faded blocks for good. A listed
   table block is never erased, so it may still have an old copy. If so, **the start takes that for
   the table, and can't tell you** that later entries are missing.
+- **A page that gives wrong bytes twice in four reads,** or just before or after a read that fails,
+  can make a whole copy count as damaged. It may then be erased, even if it's the last.
 - **Using both ways on one chip** isn't safe. `scan` doesn't read the chip's table, and its record
   reserves nothing, so it can erase the copies and the blocks that they list. `start` doesn't read
   your store, and setting up writes over the last four blocks. No entry moves from one to the other.
@@ -287,8 +290,7 @@ give both the same answers.
 - A save plans to erase a copy that it has read only if another good block has the new table, or
   lists every block that the copy does. It plans to finish only when two good blocks have the new
   table. That it follows the plan, and keeps track of what each block holds, is only tested.
-  **A copy that couldn't be read isn't covered, and can be erased even if it's the only one that's
-  up to date** (see REVIEWS.md).
+  A copy that couldn't be read isn't covered. That one bad read doesn't hide a copy is only tested.
 
 A `ChipRecord`'s calls go through a `ScanRecord`'s, but no other rule above is proved of them. For
 example, it isn't proved that an erase or a program that succeeds has reached the chip once and with

@@ -35,26 +35,57 @@ fn load_table(chip: ChipInfo) -> List<TableBlock> {
   blocks
 }
 
+// What's erased depends on this, so no single read is believed.
 fn read_copy(chip: ChipInfo, block: Size) -> Content {
-  size = chip.geometry.data_size
-  var bytes = List<u8>()
+  // These only differ if the reads of a page never agree, and then the checksum chooses.
+  var versions = [List<u8>(), List<u8>()]
   for page in 0..chip.geometry.pages_per_block {
-    data = Chip.read_data(block, page) catch fault {
-      // If the chip has gone or changed, the failed read says nothing about the block.
-      confirm(chip) catch _ { fail fault }
-      return :unreadable(fault)
+    areas = match read_until_settled(chip, block, page) {
+      (:data(earlier), :data(later)) => [earlier, later]
+      (:data(area), _) | (_, :data(area)) => [area, area]
+      (:unreadable(fault), _) => return :unreadable(fault)
+      (:misread(fault), _) => return :misread(fault)
     }
 
-    confirm(chip)
-    if data.size != size {
-      return :misread(ChipFault { reason: "a data area had {data.size} bytes, not {size}" })
+    for at, area in areas {
+      versions[at].extend(area)
+      if copy_format.decode(chip, versions[at]) is some(entries) { return :whole(entries) }
     }
 
-    bytes.extend(data)
-    if not copy_format.needs_more(bytes) { break }
+    if not versions.any(bytes => copy_format.needs_more(bytes)) { break }
   }
 
-  if copy_format.decode(chip, bytes) is some(entries) { :whole(entries) } else { :no_copy }
+  :no_copy
+}
+
+type Reading = data(List<u8>) | unreadable(ChipFault) | misread(ChipFault)
+
+// Returns the last two readings of a page, which is read again while they give different bytes.
+// Four reads are enough for two in a row to agree, wherever a bad one comes.
+fn read_until_settled(chip: ChipInfo, block: Size, page: Size) -> (Reading, Reading) {
+  var earlier = read_once(chip, block, page), later = read_once(chip, block, page)
+  for _ in 2..4 {
+    if earlier is not :data(_) or later is not :data(_) or earlier == later { break }
+    earlier = replace(edit later, read_once(chip, block, page))
+  }
+
+  (earlier, later)
+}
+
+fn read_once(chip: ChipInfo, block: Size, page: Size) -> Reading {
+  data = Chip.read_data(block, page) catch fault {
+    // If the chip has gone or changed, the failed read says nothing about the block.
+    confirm(chip) catch _ { fail fault }
+    return :unreadable(fault)
+  }
+
+  confirm(chip)
+  size = chip.geometry.data_size
+  if data.size != size {
+    return :misread(ChipFault { reason: "a data area had {data.size} bytes, not {size}" })
+  }
+
+  :data(data)
 }
 
 fn confirm(chip: ChipInfo) {

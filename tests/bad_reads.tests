@@ -70,6 +70,19 @@ test "a retire doesn't erase the last whole copy" with Chip = new_chip([3]) {
   expect table_after_restart() == factory_bad([3]) + [worn_6, retired(7, :worn_out)]
 }
 
+test "a copy is found though every other read of it goes wrong"
+    with Chip = FakeChip.new("a", [3], Geometry { ..geometry, data_size: each(8, 64) }) {
+  _ = start(set_up: true)
+  Chip.set_marker(3, 0xff)
+  Chip.set_data_byte(13, 0, 0, 0)
+
+  var driver = Glitchy {}
+  (glitch, parity) = (each_glitch(), each(0, 1))
+  driver.data_reads[12] = List.filled_by(20, at => if at % 2 == parity { glitch } else { none })
+  expect (with Chip = edit driver { table_after_restart() }) == factory_bad([3])
+  expect Chip.erased == [12, 13, 13]
+}
+
 // Blocks 0 to 2 are the firmware's, and a copy takes from one page to all four.
 const seven_blocks = Geometry { ..geometry, blocks: 7, data_size: 16 }
 type Block = Int where 0 <= it < 7

@@ -165,9 +165,10 @@ test "a save stops as soon as another chip answers" {
   var record = start()
   before = writes()
 
-  // The retire asks once, and once after each of four reads. Each copy then takes an erase, a
-  // program and a read.
-  (answers, made) = each((1, 0), (5, 0), (6, 1), (7, 2), (8, 2), (9, 3), (10, 4))
+  // The retire asks once, and once after each of eight reads. Each copy then takes an erase, a
+  // program and two reads.
+  (answers, made) =
+    each((1, 0), (9, 0), (10, 1), (11, 2), (12, 2), (13, 2), (14, 3), (15, 4), (16, 4))
   for _ in 0..answers { Chip.identify.answer_next(Chip.info) }
   Chip.identify.answer_next(ChipInfo { serial: "b", geometry })
   expect record.retire(7, :worn_out) fails StoreFault { reason: "another chip answered" }
@@ -175,7 +176,7 @@ test "a save stops as soon as another chip answers" {
 }
 
 test "a start doesn't trust a table block that another chip may have given" {
-  for _ in 0..each(1..=4) { Chip.identify.answer_next(Chip.info) }
+  for _ in 0..each(1..=8) { Chip.identify.answer_next(Chip.info) }
   Chip.identify.answer_next(ChipInfo { serial: "b", geometry })
   expect start(set_up: true) fails ChipFault { reason: "another chip answered" }
 }

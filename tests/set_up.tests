@@ -103,7 +103,7 @@ test "a start that can't save a new mark fails until it can, though the mark fad
 }
 
 test "a data area of the wrong size isn't taken for a chip with no table" {
-  Chip.read_data.answer_next([0xff])
+  for _ in 0..2 { Chip.read_data.answer_next([0xff]) }
   expect start(set_up: true) fails ChipFault { reason: "a data area had 1 bytes, not 64" }
   expect writes() == 0
 }
