@@ -1,7 +1,8 @@
 // Power cuts in a save, and copies that are damaged or can't be read.
 
 import factory_marks {
-  Chip, ChipFault, ChipInfo, FakeChip, Geometry, Memory, Progress, Ram, StoreFault, start,
+  Chip, ChipFault, ChipInfo, FakeChip, Geometry, GoodBlock, Memory, Progress, Ram, StoreFault,
+  start,
 }
 import ./helpers { factory_bad }
 import ./on_chip_helpers {
@@ -173,6 +174,39 @@ test "a save stops as soon as another chip answers" {
   Chip.identify.answer_next(ChipInfo { serial: "b", geometry })
   expect record.retire(7, :worn_out) fails StoreFault { reason: "another chip answered" }
   expect writes() == before + made
+}
+
+// Gives commands to the chip until it has had this many writes, and the rest to chip "b".
+type Socket { writes_left: Int, other: FakeChip = FakeChip.new("b", [], narrow) }
+
+Socket is Chip {
+  forward read_data, read_spare
+
+  fn identify(self) -> ChipInfo fails ChipFault {
+    if @writes_left > 0 { Chip.identify() } else { @other.info }
+  }
+
+  fn erase(edit self, target: GoodBlock) -> Chip.erase fails ChipFault {
+    @writes_left -= 1
+    if @writes_left >= 0 { return Chip.erase(target) }
+    with Chip = edit @other { Chip.erase(target) }
+  }
+
+  fn program(edit self, target: GoodBlock, page: Size, data: [u8], spare: [u8]) -> Chip.program
+      fails ChipFault {
+    @writes_left -= 1
+    if @writes_left >= 0 { return Chip.program(target, page, data, spare) }
+    with Chip = edit @other { Chip.program(target, page, data, spare) }
+  }
+}
+
+test "a chip that's put in between the pages of a copy isn't written"
+    with Chip = FakeChip.new("a", [], narrow) {
+  var record = start(set_up: true)
+  with Chip = Socket { writes_left: each(1..=8) } {
+    expect record.retire(6, :worn_out) fails StoreFault { reason: "another chip answered" }
+    expect Chip.other == FakeChip.new("b", [], narrow)
+  }
 }
 
 test "a start doesn't trust a table block that another chip may have given" {
