@@ -1,11 +1,10 @@
 // A start that can't read a block, and what's held in memory until the next one.
 
-import factory_marks {
-  BadBlock, Chip, ChipFault, ChipRecord, FakeChip, Memory, Ram, UnlistedBlock, start,
-}
+import factory_marks { BadBlock, Chip, ChipFault, FakeChip, Memory, Ram, start }
 import ./helpers { factory_bad }
 import ./on_chip_helpers {
-  failed_start, geometry, holders, new_chip, retired, table_after_restart, used_chip, used_table,
+  failed_start, geometry, holders, new_chip, retired, start_up, table_after_restart, used_chip,
+  used_table,
 }
 
 with Chip = new_chip([3]), Memory = Ram.new()
@@ -89,18 +88,6 @@ test "an earlier record doesn't write to a block that a failed start holds" {
   expect record.erase(4) fails :bad_block(BadBlock { block: 4, cause: :factory_mark })
   expect Chip.erased == [12, 13, 14, 15]
   expect holders(Chip.snapshot(), factory_bad([3, 4, 12]) + [retired(13, :read_failed)]) == [14, 15]
-}
-
-// The start-up loop that README.md shows. If you change it in one place, change it in the other.
-fn start_up(is_new_chip: Bool) -> ChipRecord {
-  var retried = Set<Size>()
-  loop {
-    return factory_marks.start(set_up: is_new_chip) catch UnlistedBlock(unlisted) {
-      // A read fault may pass, so its block gets a second try.
-      if not retried.add(unlisted.block) { unlisted.list_in_memory() }
-      continue
-    }
-  }
 }
 
 test "start-up gets past dead blocks" {

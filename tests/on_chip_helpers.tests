@@ -65,3 +65,15 @@ pub fn failed_start(set_up: Bool = false) -> UnlistedBlock {
   _ = start(set_up) catch UnlistedBlock(unlisted) { return unlisted }
   panic("the start should have failed")
 }
+
+// The start-up loop that README.md shows. If you change it in one place, change it in the other.
+pub fn start_up(is_new_chip: Bool) -> ChipRecord {
+  var retried = Set<Size>()
+  loop {
+    return factory_marks.start(set_up: is_new_chip) catch UnlistedBlock(unlisted) {
+      // A read fault may pass, so its block gets a second try.
+      if not retried.add(unlisted.block) { unlisted.list_in_memory() }
+      continue
+    }
+  }
+}
