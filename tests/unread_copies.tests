@@ -1,8 +1,9 @@
 // A start sees a whole copy, but can't read other table blocks, which may have a newer one.
 
-import factory_marks { Chip, Memory, Ram, UnlistedBlock, start }
+import factory_marks { BadBlock, Chip, Memory, Ram, StoreFault, UnlistedBlock, start }
+import ./glitches { Glitch, Glitchy }
 import ./helpers { factory_bad }
-import ./on_chip_helpers { failed_start, new_chip, retired, start_up }
+import ./on_chip_helpers { failed_start, new_chip, retired, start_up, table_after_restart }
 
 with Chip = new_chip(), Memory = Ram.new()
 
@@ -50,4 +51,53 @@ test "one unreadable table block doesn't stop a start" {
 
   Chip.unreadable_data.add(15)
   expect start().bad_blocks() == [worn_6]
+}
+
+type Reserved = Int where 12 <= it < 16
+type Block = Int where 9 <= it < 16
+
+// A retire leaves an old copy in a table block that it names, or that it can't read.
+data Retire { block: Block, hidden: [Reserved?; 2] }
+type History = List<Retire> where it.size <= 4
+
+type Trouble = sound | data_fails | all_reads_fail | wrong_size
+
+// A driver that has these troubles with the four table blocks, for longer than any start lasts.
+fn driver_with(troubles: [Trouble]) -> Glitchy {
+  var driver = Glitchy {}
+  for at, trouble in troubles {
+    if trouble is :sound { continue }
+    glitch: Glitch = if trouble is :wrong_size { :too_short } else { :fault }
+    driver.data_reads[12 + at] = List<Glitch?>.filled(100, glitch)
+    if trouble is :all_reads_fail {
+      driver.spare_reads[12 + at] = List<Glitch?>.filled(100, glitch)
+    }
+  }
+
+  driver
+}
+
+test "whichever table blocks can't be read, start-up has every entry or gives no record" (
+  history: History,
+  troubles: [Trouble; 4],
+) {
+  var record = start(set_up: true)
+  for retire in history {
+    Chip.unreadable_data =
+      Set.of(retire.hidden.filter_map(block => block).map(block => Size(block)))
+    record.retire(retire.block, :worn_out) catch StoreFault(_) {}
+  }
+
+  // Only what's in both copies is promised, so the history ends with a save that works.
+  Chip.unreadable_data.clear()
+  record.retire(0, :worn_out) catch StoreFault(_) { return }
+  saved = record.bad_blocks()
+  Memory.restart()
+
+  var driver = driver_with(troubles)
+  given: List<BadBlock>? = with Chip = edit driver { start_up(false).bad_blocks() } catch _ { none }
+  if given is some(entries) { expect saved.all(entry => entries.has(entry)) }
+
+  kept = table_after_restart()
+  expect saved.all(entry => kept.has(entry))
 }
