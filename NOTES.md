@@ -44,6 +44,8 @@
 21. No program clears a bit of a marker, so a carry-over leaves the destination's all ones.
 22. One bad read of a copy loses no entry, lists no block and changes no call's answer, if the next
     read is right. A read is bad if it fails, or gives wrong bytes or the wrong size.
+23. A start that can't read the data of two table blocks that are neither listed nor marked writes
+    nothing, and gives no record.
 
 Rules 1 and 3 to 13 hold for a start too, with the chip's table and the memory as its store.
 
@@ -79,12 +81,15 @@ Rules 1 and 3 to 13 hold for a start too, with the chip's table and the memory a
 - A copy with the chip's serial but another geometry is another chip's. So a driver that changes the
   geometry it reports finds no table.
 - A start reads every marker before it says that there's no table, or names a table block whose data
-  it couldn't read. So it holds the marks either way, and an unreadable marker is named first.
+  it couldn't read, so it holds the marks either way. An unreadable marker stops that, and is named
+  first, unless a table block is named as `:may_hide_table`.
+- Toward `:may_hide_table`, a table block whose marker can't be read counts as unmarked, and one
+  that's listed only in memory or in an old copy counts as listed.
 - Each page of a table block is read twice, even if the first read gives a whole copy, and up to
   four times while the bytes differ. If they still do, the copy's checksum chooses between the last
   two. The block's data can't be read only if both the first two reads fail or have the wrong size.
-- A data area that keeps the wrong size counts as no copy. If there's no whole copy, and the block
-  isn't listed, the start fails with a `ChipFault`, and doesn't name the block.
+- A data area that keeps the wrong size counts as unreadable. But if there's no whole copy, and the
+  block isn't listed, the start fails with a `ChipFault`, and doesn't name the block.
 - A table block is refused as reserved even if it's listed. The wrong chip is refused before that.
 - The table is all the entries of all the whole copies, even one in a listed block. If they disagree
   on a cause, a copy in an unlisted block comes first, then two that are alike, then the longest.

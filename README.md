@@ -85,6 +85,9 @@ fn start_up(is_new_chip: Bool) -> ChipRecord {
   var retried = Set<Size>()
   loop {
     return factory_marks.start(set_up: is_new_chip) catch UnlistedBlock(unlisted) {
+      // Listing this block would accept a table that may be old.
+      if unlisted.problem is :may_hide_table(_) { fail unlisted }
+
       // A read fault may pass, so its block gets a second try.
       if not retried.add(unlisted.block) { unlisted.list_in_memory() }
       continue
@@ -105,6 +108,12 @@ Only ask to set up a chip that you know is new, or whose first set-up didn't fin
 every `:no_table` by setting up,** since a chip that has lost its table gives that too. The warning
 above about a driver that fails every read applies here as well.
 
+If a start sees a whole copy, but can't read the data of two or more table blocks that are neither
+listed nor marked, those may hold a newer table. It writes nothing, and names the lowest with the
+problem `:may_hide_table`. **Your loop has to pass that failure on,** as this one does. You can try
+again later. Or you can list the block, and so accept a table that may be old, and lose for good the
+entries that it lacks.
+
 A call that adds an entry saves both copies before it returns. A power cut, or the loss of either
 copy, loses no entry that was in both. A table block that fails is retired, and another is used.
 Saving fails with a `StoreFault` if the driver can't write, fewer than two table blocks are good and
@@ -120,9 +129,13 @@ or gives wrong bytes or the wrong size, changes nothing if the next is right.
   whose save failed. The chip's records all refuse those blocks, but a restart before the next save
   forgets them, and a mark that has faded by then is lost.
 - **Losing both copies** loses the table, and a start is refused as having none. Setting up again
-  finds only the marks that still read, so it takes retired and faded blocks for good. A listed
-  table block is never erased, so it may still have an old copy. If so, **the start takes that for
-  the table, and can't tell you** that later entries are missing.
+  finds only the marks that still read, so it takes retired and faded blocks for good.
+- **An old copy can still pass for the table,** and the start can't tell you that later entries are
+  missing. One may be left in a listed table block, which is never erased, or in a good one that a
+  save couldn't read or didn't get to. It passes if no current copy is in sight, and at most one
+  unlisted, unmarked table block is unreadable. So it does if both current copies are damaged, or
+  one is unreadable and the other is damaged, was erased before a cut, or is unreadable in a block
+  that's marked or that you listed. The start may then erase the unreadable copy.
 - **A page that gives wrong bytes twice in four reads,** or just before or after a read that fails,
   can make a whole copy count as damaged. It may then be erased, even if it's the last.
 - **Using both ways on one chip** isn't safe. `scan` doesn't read the chip's table, and its record
@@ -193,7 +206,7 @@ To read a page, call `Chip.read_data` or `Chip.read_spare` yourself. That works 
 |-|-|
 | `Refusal` | The call was turned down, as for `:wrong_chip`, `:bad_block(entry)`, `:reserved(block)`, `:no_table` or `:too_few_blocks`. Your block is as it was. |
 | `WentBad` | The chip reported that the erase or program failed. The block is now in the table. |
-| `UnlistedBlock` | A scan or a start stopped at `block` of `chip`. Its `problem` is `:unreadable(fault)` if the read failed and the same chip still answered, or `:mark_not_saved(fault)` if the store couldn't save its mark. |
+| `UnlistedBlock` | A scan or a start stopped at `block` of `chip`. Its `problem` is `:unreadable(fault)` if the read failed and the same chip still answered, or `:mark_not_saved(fault)` if the store couldn't save its mark. From a start, it may also be `:may_hide_table(fault)`, as [above](#with-no-store). |
 | `ChipFault` | The driver couldn't carry out a command, a page had the wrong size, or the chip changed during a scan, a start or a carry-over. No block is retired for that. |
 | `StoreFault` | The store failed, or the chip's own table couldn't be written, so a change to the table may not be saved. Repeat the call. |
 

@@ -108,8 +108,11 @@ pub type Refusal =
 // The chip couldn't erase or program this block, which is now in the table.
 pub data WentBad { block: Size, reason: Reason }
 
-// Why a scan couldn't get past a block, with the reason that it was given.
-pub type Problem = unreadable(ChipFault) | mark_not_saved(StoreFault)
+// Why a scan or a start couldn't get past a block, with the reason that it was given.
+pub type Problem =
+  | unreadable(ChipFault)
+  | mark_not_saved(StoreFault)
+  | may_hide_table(ChipFault)  // To list this table block is to accept a table that may be old.
 
 // A scan stopped at this block, which `list` can add to the chip's table. Only a scan makes one, so
 // there's no listing any other block without a record.
@@ -150,6 +153,10 @@ UnlistedBlock is Shown {
       :unreadable(fault) => "block {@block} of chip {@chip.serial} couldn't be read: {fault.reason}"
       :mark_not_saved(fault) => {
         "block {@block} of chip {@chip.serial} has a mark that couldn't be saved: {fault.reason}"
+      }
+      :may_hide_table(fault) => {
+        "block {@block} of chip {@chip.serial} couldn't be read, and may have a newer table: "
+          + fault.reason
       }
     }
   }
@@ -366,6 +373,7 @@ spec fn is_what_stopped_the_scan(unlisted: UnlistedBlock) -> Bool {
   Chip.identify returned chip and not the_chip_changed() and match unlisted.problem {
     :unreadable(fault) => Chip.read_spare(unlisted.block, 0) failed fault
     :mark_not_saved(fault) => Store.put(chip.serial, unlisted.block, :factory_mark) failed fault
+    :may_hide_table(_) => false
   }
 }
 
@@ -452,26 +460,31 @@ fn read_marks(chip: ChipInfo, order: [Size]) -> ScanRecord {
     // A listed block stays listed whatever its marker says, and it may not be readable at all.
     if bad.cause(block) is not none { continue }
 
-    shows_mark = is_marked(chip, block)
-
-    // The marker may have come from another chip, or from an empty socket. A chip that just doesn't
-    // answer may still be this one, and it's safer to lose a good block than a mark.
-    connected = Chip.identify() catch fault {
-      if shows_mark { save_mark(chip, block) }
-      fail fault
-    }
-
-    if connected != chip {
-      fail ChipFault { reason: "another chip answered during the scan" }
-    }
-
-    if shows_mark {
-      save_mark(chip, block)
-      bad.add(block, :factory_mark)
-    }
+    if save_if_marked(chip, block) { bad.add(block, :factory_mark) }
   }
 
   ScanRecord { findings: Issued(Findings { chip, bad }) }
+}
+
+// Reads an unlisted block's marker, and returns whether it's a mark.
+fn save_if_marked(chip: ChipInfo, block: Size) -> Bool {
+  proved require block < chip.geometry.blocks
+
+  shows_mark = is_marked(chip, block)
+
+  // The marker may have come from another chip, or from an empty socket. A chip that just doesn't
+  // answer may still be this one, and it's safer to lose a good block than a mark.
+  connected = Chip.identify() catch fault {
+    if shows_mark { save_mark(chip, block) }
+    fail fault
+  }
+
+  if connected != chip {
+    fail ChipFault { reason: "another chip answered during the scan" }
+  }
+
+  if shows_mark { save_mark(chip, block) }
+  shows_mark
 }
 
 fn is_marked(chip: ChipInfo, block: Size) -> Bool {
@@ -512,7 +525,8 @@ pub fn UnlistedBlock.list(self) fails Refusal | ChipFault | StoreFault uses Chip
       and serial == chip.serial
       and block == @block
       and is_new_entry(serial, block)
-      and cause == if @problem is :unreadable(_) { :retired(:read_failed) } else { :factory_mark }
+      and cause
+        == if @problem is :mark_not_saved(_) { :factory_mark } else { :retired(:read_failed) }
   }
 
   claim if succeeds {
@@ -531,7 +545,7 @@ pub fn UnlistedBlock.list(self) fails Refusal | ChipFault | StoreFault uses Chip
   if Store.get(@chip.serial, @block) is not none { return }
 
   match @problem {
-    :unreadable(_) => Store.put(@chip.serial, @block, :retired(:read_failed))
+    :unreadable(_) | :may_hide_table(_) => Store.put(@chip.serial, @block, :retired(:read_failed))
     :mark_not_saved(_) => Store.put(@chip.serial, @block, :factory_mark)
   }
 }

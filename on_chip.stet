@@ -26,12 +26,22 @@ pub fn start(set_up: Bool = false) -> ChipRecord
   if chip.geometry.blocks < table_block_count { fail Refusal.too_few_blocks }
 
   found = load_table(chip)
+  has_table = found.any(one => one.is_whole())
+  order: List<Size> = List.filled_by(chip.geometry.blocks, block => block)
   var scanned = with Store = MemoryStore { chip, standing: :found_by_start } {
-    read_marks(chip, List.filled_by(chip.geometry.blocks, block => block))
+    read_marks(chip, order) catch UnlistedBlock(unlisted) {
+      // This comes first, or firmware that lists dead blocks would list its way to an old table.
+      if has_table {
+        check_for_newer_table(chip, unread_and_unmarked(chip, found))
+      }
+
+      fail unlisted
+    }
   }
 
-  has_table = found.any(one => one.is_whole())
-  if not has_table {
+  if has_table {
+    check_for_newer_table(chip, found.filter(one => scanned.cause(one.block) is none))
+  } else {
     check_for_unread_table(scanned, found)
     if not set_up { fail Refusal.no_table }
   }
@@ -51,6 +61,34 @@ spec fn start_may_write(block: Size, set_up: Bool) -> Bool {
 }
 
 spec fn wrote_nothing() -> Bool { Chip.erase never called and Chip.program never called }
+
+// Two good blocks that couldn't be read may be both the copies of a newer table than is in sight.
+fn check_for_newer_table(chip: ChipInfo, good: [TableBlock]) {
+  proved require are_reserved(chip, good)
+
+  if good.count(one => one.is_unread()) < 2 { return }
+
+  for one in good {
+    if one.content is :unreadable(fault) | :misread(fault) {
+      fail UnlistedBlock { chip, block: one.block, problem: :may_hide_table(fault) }
+    }
+  }
+}
+
+// The unlisted table blocks that couldn't be read. A scan that stopped may not have reached their
+// markers, so those are read here, and one that can't be read counts as no mark.
+fn unread_and_unmarked(chip: ChipInfo, found: [TableBlock]) -> List<TableBlock> {
+  proved require are_reserved(chip, found)
+
+  var unread = List<TableBlock>()
+  for one in found {
+    if not one.is_unread() or Memory.get(chip, one.block) is not none { continue }
+    has_mark = save_if_marked(chip, one.block) catch UnlistedBlock(_) { false }
+    if not has_mark { unread.push(one) }
+  }
+
+  unread
+}
 
 // A good block that couldn't be read may hold the table, which setting up would replace.
 fn check_for_unread_table(scanned: ScanRecord, found: [TableBlock]) {

@@ -107,11 +107,11 @@ pub fn TableBlock.note_read_back(edit self, take content: Content, written: [Bad
 
 pub fn TableBlock.is_whole(self) -> Bool { @content is :whole(_) }
 
+pub fn TableBlock.is_unread(self) -> Bool { @content is :unreadable(_) | :misread(_) }
+
 fn TableBlock.holds(self, entries: [BadBlock]) -> Bool {
   @content is :whole(held) and held == entries
 }
-
-fn TableBlock.is_unread(self) -> Bool { @content is :unreadable(_) | :misread(_) }
 
 fn TableBlock.entries(self) -> List<BadBlock> {
   if @content is :whole(entries) { entries } else { [] }

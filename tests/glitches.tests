@@ -29,7 +29,11 @@ pub Glitchy is Chip {
   }
 }
 
-fn spoil(glitch: Glitch?, block: Size, read_area: fn(Size) -> List<u8> fails ChipFault) -> List<u8> {
+fn spoil(
+  glitch: Glitch?,
+  block: Size,
+  read_area: fn(Size) -> List<u8> fails ChipFault,
+) -> List<u8> {
   var bytes = read_area(block)
   match (glitch else return bytes) {
     :fault => fail ChipFault { reason: "too many bit errors" }

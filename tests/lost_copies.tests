@@ -6,7 +6,8 @@ import factory_marks {
 }
 import ./helpers { factory_bad }
 import ./on_chip_helpers {
-  geometry, holders, new_chip, retired, table_after_restart, used_chip, used_table, zero_data,
+  failed_start, geometry, holders, new_chip, retired, table_after_restart, used_chip, used_table,
+  zero_data,
 }
 
 with Chip = used_chip(), Memory = Ram.new()
@@ -146,17 +147,19 @@ test "nor do copies that a failed save left in two unreadable blocks" with Chip 
   expect record.retire(7, :worn_out) fails StoreFault { .. }
 
   Memory.restart()
+  failed_start().list_in_memory()
   record = start()
   record.retire(7, :read_failed)
   Chip.unreadable_data.clear()
-  expect table_after_restart() == [retired(7, :read_failed)]
+  expect table_after_restart()
+    == [retired(7, :read_failed), retired(12, :read_failed), retired(15, :erase_failed)]
 }
 
 test "a start that sees only an old copy leaves the two that it can't read" with Chip = new_chip() {
   var record = start(set_up: true)
   record.retire(12, :worn_out)
   Chip.unreadable_data = Set.of([13, 14])
-  expect table_after_restart() == []
+  expect failed_start().block == 13
 
   Chip.unreadable_data.clear()
   expect table_after_restart() == [retired(12, :worn_out)]

@@ -71,6 +71,9 @@ pub fn start_up(is_new_chip: Bool) -> ChipRecord {
   var retried = Set<Size>()
   loop {
     return factory_marks.start(set_up: is_new_chip) catch UnlistedBlock(unlisted) {
+      // Listing this block would accept a table that may be old.
+      if unlisted.problem is :may_hide_table(_) { fail unlisted }
+
       // A read fault may pass, so its block gets a second try.
       if not retried.add(unlisted.block) { unlisted.list_in_memory() }
       continue

@@ -3,12 +3,13 @@
 
 import factory_marks {
   BadBlock, Cause, Chip, ChipFault, ChipInfo, ChipRecord, FakeChip, Geometry, GoodBlock, Memory,
-  Progress, Ram, Reason, StoreFault, WentBad, start,
+  Progress, Ram, Reason, StoreFault, UnlistedBlock, WentBad, start,
 }
 import ./on_chip_helpers { geometry, table_after_restart }
 
 // Blocks 0 to 2 are the firmware's, and a copy takes from one page to all four.
 const seven_blocks = Geometry { ..geometry, blocks: 7, data_size: 16 }
+const reserved: List<Size> = [3, 4, 5, 6]
 type Block = Int where 0 <= it < 7
 type Own = Int where 0 <= it < 3
 type Reserved = Int where 3 <= it < 7
@@ -51,12 +52,13 @@ Watched is Chip {
   }
 }
 
-// The table of a start that can't write, sees no marks and can't read the hidden blocks, or none if
-// it fails. This only changes a copy of the chip.
+// The table of a start that can't write, sees no marks and finds no copy in the hidden blocks or
+// the unreadable ones, or none if it fails. This only changes a copy of the chip.
 fn table_on(chip: FakeChip, hidden: [Size]) -> List<BadBlock>? {
   var trial = chip
   trial.is_write_protected = true
-  trial.unreadable_data.extend(hidden)
+  trial.unreadable_data.clear()
+  for block in hidden + chip.unreadable_data.keys() { trial.set_data_byte(block, 0, 0, 0) }
   for block in 0..7 { trial.set_marker(block, 0xff) }
   with Chip = edit trial { table_after_restart() } catch _ { none }
 }
@@ -67,7 +69,6 @@ fn gives(chip: FakeChip, hidden: [Size], entries: Map<Size, Cause>) -> Bool {
 }
 
 fn has_two_copies(chip: FakeChip, entries: Map<Size, Cause>) -> Bool {
-  reserved: List<Size> = [3, 4, 5, 6]
   reserved.count(block => gives(chip, reserved.filter(other => other != block), entries)) >= 2
 }
 
@@ -104,7 +105,7 @@ test "no cut or lost copy loses a saved entry, changes its cause or stops a star
         if call is :retire(_, block, _) { may_be_bad.add(block) }
         if call is :carry_over(_, source, _) { Chip.chip.set_data_byte(source, 0, 0, 0) }
 
-        promised = make(call, edit records)
+        promised = make(call, edit records, edit may_be_bad)
       }
       :restart => {}
       :mark(block) => {
@@ -137,15 +138,17 @@ test "no cut or lost copy loses a saved entry, changes its cause or stops a star
 
     if must_restart {
       Memory.restart()
-      records = ([start(), start()]) catch StoreFault(_) {
-        // Only a new mark that can't be saved may stop a start, and then the life is over.
-        expect List.filled_by(7, block => Size(block)).any(block => {
+      var listed = Set<Size>()
+      records = ([start_anyway(edit listed), start()]) catch StoreFault(_) {
+        // Only a new mark or listing that can't be saved may stop a start, and the life is over.
+        expect not listed.is_empty() or List.filled_by(7, block => Size(block)).any(block => {
           Chip.read_spare(block, 0)[0] != 0xff and not Chip.saved.has(block)
         })
 
         return
       }
 
+      may_be_bad.add_all(listed)
       expect Chip.saved.all((block, cause) => records[0].cause(block) == cause)
     }
 
@@ -162,8 +165,27 @@ test "no cut or lost copy loses a saved entry, changes its cause or stops a star
   }
 }
 
+fn is_hidden(block: Size) -> Bool {
+  _ = Chip.read_data(block, 0) catch _ { return true }
+  false
+}
+
+// Starts, and lists each block that's named for as long as two table blocks can't be read.
+fn start_anyway(edit listed: Set<Size>) -> ChipRecord {
+  loop {
+    return start() catch UnlistedBlock(unlisted) {
+      hidden = reserved.filter(block => is_hidden(block))
+      expect unlisted.problem is :may_hide_table(_) and hidden.has(unlisted.block)
+      expect hidden.any(other => other > unlisted.block)
+      unlisted.list_in_memory()
+      listed.add(unlisted.block)
+      continue
+    }
+  }
+}
+
 // Returns the block that the call says is now in both copies, if any.
-fn make(call: Call, edit records: [ChipRecord]) -> Size? {
+fn make(call: Call, edit records: [ChipRecord], edit may_be_bad: Set<Size>) -> Size? {
   match call {
     :retire(holder, block, reason) => {
       records[Int(holder)].retire(block, reason) catch StoreFault(_) { return none }
@@ -177,7 +199,9 @@ fn make(call: Call, edit records: [ChipRecord]) -> Size? {
         if failure is WentBad(_) { return destination }
       }
     }
-    :start(holder) => records[Int(holder)] = start() catch StoreFault(_) { return none }
+    :start(holder) => {
+      records[Int(holder)] = start_anyway(edit may_be_bad) catch StoreFault(_) { return none }
+    }
   }
 
   none

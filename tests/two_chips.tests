@@ -91,6 +91,7 @@ fn Socket.scan(edit self, is_backward: Bool, is_store_sound: Bool) -> ScanRecord
       expect match unlisted.problem {
         :unreadable(_) => @chip.unreadable.has(unlisted.block)
         :mark_not_saved(_) => @marked.has(unlisted.block) and not is_store_sound
+        :may_hide_table(_) => false
       }
 
       @unlisted = unlisted

@@ -23,7 +23,7 @@ test "an old copy isn't trusted while the two current ones can't be read" {
   if each(false, true) { Chip.unreadable = Set.of([13, 14]) }
   for set_up in [false, true] {
     expect start(set_up) fails UnlistedBlock(unlisted) and unlisted.block == 13
-    expect start_up(set_up) fails _
+    expect start_up(set_up) fails UnlistedBlock(unlisted) and unlisted.block == 13
   }
 
   Chip.unreadable_data.clear()
@@ -39,7 +39,11 @@ test "firmware gets past two unreadable table blocks by listing one" {
 
   Chip.unreadable_data = Set.of([14, 15])
   unlisted = failed_start()
-  expect unlisted.block == 14
+  expect unlisted.block == 14 and unlisted.problem is :may_hide_table(_)
+  expect "{unlisted}"
+    == "block 14 of chip a couldn't be read, and may have a newer table: "
+      + "block 14's data can't be read"
+
   unlisted.list_in_memory()
   expect start().bad_blocks() == [worn_6, retired(14, :read_failed)]
 }
@@ -51,6 +55,33 @@ test "one unreadable table block doesn't stop a start" {
 
   Chip.unreadable_data.add(15)
   expect start().bad_blocks() == [worn_6]
+}
+
+test "a table block that's listed or marked doesn't count, wherever the scan stops" {
+  var record = start(set_up: true)
+  if each(false, true) { record.retire(15, :worn_out) } else { Chip.set_marker(15, 0) }
+  Memory.restart()
+
+  dead = each(5, 14)
+  Chip.unreadable.add(dead)
+  Chip.unreadable_data = Set.of([14, 15])
+  expect failed_start().problem is :unreadable(_)
+  expect start_up(false).bad_blocks().map(entry => entry.block) == [dead, 15]
+}
+
+test "the table block is named before a dead marker, and the marks that were read are held" {
+  _ = start(set_up: true)
+  Memory.restart()
+
+  Chip.set_marker(3, 0)
+  Chip.unreadable.add(5)
+  Chip.unreadable_data = Set.of([13, 15])
+  expect start_up(false) fails UnlistedBlock(unlisted) and unlisted.block == 13
+
+  Chip.set_marker(3, 0xff)
+  Chip.unreadable.clear()
+  Chip.unreadable_data.clear()
+  expect start().bad_blocks() == factory_bad([3])
 }
 
 type Reserved = Int where 12 <= it < 16
