@@ -1,6 +1,7 @@
 // A start that can't read a block, and what's held in memory until the next one.
 
 import factory_marks { BadBlock, Chip, ChipFault, FakeChip, Memory, Ram, start }
+import ./glitches { shaky_markers }
 import ./helpers { factory_bad }
 import ./on_chip_helpers {
   failed_start, geometry, holders, new_chip, retired, start_up, table_after_restart, used_chip,
@@ -109,6 +110,12 @@ test "start-up loses no block to one failed read" {
   }
 
   expect start_up(true).bad_blocks() == factory_bad([3])
+}
+
+test "start-up lists no block whose failed reads always pass" with Chip = new_chip() {
+  _ = start(set_up: true)
+  Memory.restart()
+  with Chip = shaky_markers() { expect start_up(false).bad_blocks() == [] }
 }
 
 test "start-up doesn't set a chip up unasked" { expect start_up(false) fails :no_table }

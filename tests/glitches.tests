@@ -50,3 +50,11 @@ fn next_glitch(edit reads: Map<Size, List<Glitch?>>, block: Size) -> Glitch? {
   edit coming = reads.get(block) else return none
   if coming.is_empty() { none } else { coming.remove(0) }
 }
+
+// The first and third reads of block 5's marker fail, and so does the first of block 9's.
+pub fn shaky_markers() -> Glitchy {
+  var driver = Glitchy {}
+  driver.spare_reads[5] = [:fault, none, :fault]
+  driver.spare_reads[9] = [:fault]
+  driver
+}

@@ -4,6 +4,7 @@ import factory_marks {
   BadBlock, Chip, ChipFault, FakeChip, ScanRecord, Store, StoreFault, UnlistedBlock,
 }
 import tasks
+import ./glitches { shaky_markers }
 import ./helpers { factory_bad }
 
 with factory_marks
@@ -43,6 +44,10 @@ test "start-up gets past dead blocks" with Chip = FakeChip.new("a", [3]) {
 test "start-up loses no block to one failed read" {
   Chip.read_spare.answer_next(ChipFault { reason: "too many bit errors" })
   expect start_up().bad_blocks() == []
+}
+
+test "start-up lists no block whose failed reads always pass" {
+  with Chip = shaky_markers() { expect start_up().bad_blocks() == [] }
 }
 
 test "start-up keeps a mark that fades while the store is down" {
