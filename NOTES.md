@@ -42,8 +42,9 @@
 20. If a carry-over succeeds, each of those pages of the destination holds the data that was read
     from the source, and the later pages are blank.
 21. No program clears a bit of a marker, so a carry-over leaves the destination's all ones.
-22. One bad read of a copy loses no entry, lists no block and changes no call's answer, if the next
-    read is right. A read is bad if it fails, or gives wrong bytes or the wrong size.
+22. One bad read of a copy, or one failed read of a marker by a scan or a start, loses no entry,
+    lists no block and changes no call's answer, if the next read is right. A read of a copy is bad
+    if it fails, or gives wrong bytes or the wrong size.
 23. A start that can't read the data of two table blocks that are neither listed nor marked writes
     nothing, and gives no record.
 
@@ -55,8 +56,8 @@ Rules 1 and 3 to 13 hold for a start too, with the chip's table and the memory a
 - A mark that first shows in a later scan counts as a factory mark, unless the block was already
   retired. Markers aren't checked between scans.
 - Retiring a block doesn't mark it, so other software that reads the markers won't see it.
-- A scan stops at the first unlisted block that it can't read, or whose spare area has the wrong
-  size. The marks that it saw until then stay saved.
+- A scan stops at the first unlisted block that fails two reads in a row, or whose spare area has
+  the wrong size even once. The marks that it saw until then stay saved.
 - If a read fails and the chip has gone or changed, the scan's `ChipFault` is that read's.
 - If the chip shows a mark and then doesn't say who it is, the scan fails but the mark is saved.
   If it can't be saved either, the scan names the block, and doesn't fail with the chip's fault.

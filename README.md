@@ -36,8 +36,9 @@ demo/main.stet is a whole program with a driver and a store of its own. To build
     stet build demo/main.stet -o tmp/demo && tmp/demo
 
 ## At each start
-A scan fails with an `UnlistedBlock` if it can't read a block, or can't save a block's mark. You get
-no record, but you can have that block listed, and scan again. This loop recovers from both:
+A scan fails with an `UnlistedBlock` if two reads in a row of a block's marker fail, or if it can't
+save a block's mark. You get no record, but you can have that block listed, and scan again. This
+loop recovers from both:
 
 ```stet
 import flash/factory_marks { ScanRecord, UnlistedBlock }
@@ -206,7 +207,7 @@ To read a page, call `Chip.read_data` or `Chip.read_spare` yourself. That works 
 |-|-|
 | `Refusal` | The call was turned down, as for `:wrong_chip`, `:bad_block(entry)`, `:reserved(block)`, `:no_table` or `:too_few_blocks`. Your block is as it was. |
 | `WentBad` | The chip reported that the erase or program failed. The block is now in the table. |
-| `UnlistedBlock` | A scan or a start stopped at `block` of `chip`. Its `problem` is `:unreadable(fault)` if the read failed and the same chip still answered, or `:mark_not_saved(fault)` if the store couldn't save its mark. From a start, it may also be `:may_hide_table(fault)`, as [above](#with-no-store). |
+| `UnlistedBlock` | A scan or a start stopped at `block` of `chip`. Its `problem` is `:unreadable(fault)` if two reads in a row failed and the same chip still answered, or `:mark_not_saved(fault)` if the store couldn't save its mark. From a start, it may also be `:may_hide_table(fault)`, as [above](#with-no-store). |
 | `ChipFault` | The driver couldn't carry out a command, a page had the wrong size, or the chip changed during a scan, a start or a carry-over. No block is retired for that. |
 | `StoreFault` | The store failed, or the chip's own table couldn't be written, so a change to the table may not be saved. Repeat the call. |
 

@@ -470,7 +470,8 @@ fn read_marks(chip: ChipInfo, order: [Size]) -> ScanRecord {
 fn save_if_marked(chip: ChipInfo, block: Size) -> Bool {
   proved require block < chip.geometry.blocks
 
-  shows_mark = is_marked(chip, block)
+  // A read fault may pass, so it takes two in a row to name the block.
+  shows_mark = is_marked(chip, block) catch UnlistedBlock(_) { is_marked(chip, block) }
 
   // The marker may have come from another chip, or from an empty socket. A chip that just doesn't
   // answer may still be this one, and it's safer to lose a good block than a mark.

@@ -101,12 +101,11 @@ test "start-up gets past dead blocks" {
   expect start_up(false).bad_blocks() == entries + [retired(13, :read_failed)]
 }
 
-test "start-up loses no block to one failed read" {
+test "start-up loses no block to one failed read, or to one failed start" {
   fault = ChipFault { reason: "too many bit errors" }
-  if each(false, true) {
-    Chip.read_spare.answer_next(fault)
-  } else {
-    Chip.read_data.answer_next(fault)
+  is_marker = each(false, true)
+  for _ in 0..each(1..=3) {
+    if is_marker { Chip.read_spare.answer_next(fault) } else { Chip.read_data.answer_next(fault) }
   }
 
   expect start_up(true).bad_blocks() == factory_bad([3])

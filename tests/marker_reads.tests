@@ -18,6 +18,12 @@ test "one scan or start is enough, though the first read of every marker fails"
   with Chip = edit driver { expect record.table_after_restart() == [] }
 }
 
+test "a marker that shows a mark isn't read again, even after a failed read" {
+  var driver = Glitchy {}
+  driver.spare_reads[5] = if each(false, true) { [:fault, :flip(0)] } else { [:flip(0)] }
+  with Chip = edit driver { expect either_record().bad_blocks() == factory_bad([5]) }
+}
+
 type Block = Int where 0 <= it < 16
 type Own = Int where 0 <= it < 12
 type Way = scan | scan_in_order(List<Block>) | set_up

@@ -41,8 +41,11 @@ test "start-up gets past dead blocks" with Chip = FakeChip.new("a", [3]) {
     ]
 }
 
-test "start-up loses no block to one failed read" {
-  Chip.read_spare.answer_next(ChipFault { reason: "too many bit errors" })
+test "start-up loses no block to one failed read, or to one failed scan" {
+  for _ in 0..each(1..=3) {
+    Chip.read_spare.answer_next(ChipFault { reason: "too many bit errors" })
+  }
+
   expect start_up().bad_blocks() == []
 }
 

@@ -98,7 +98,9 @@ test "a block isn't blamed for a failed read unless the same chip answers afterw
 
   second.is_connected = second.info != first.info
   first.unreadable = Set.of([0, 15])
-  with Chip = Socket { first, second, commands_to_first: 2 } {
+
+  // The chip is changed just after the first failed read, or the second.
+  with Chip = Socket { first, second, commands_to_first: each(2, 4) } {
     is_backward = each(false, true)
     reason = "block {if is_backward { 15 } else { 0 }} can't be read"
     expect scan_16(is_backward) fails ChipFault(fault) and fault.reason == reason

@@ -11,7 +11,7 @@ with Chip = FakeChip.new("a")
 test "a scan says which block it couldn't read, even if the driver doesn't" {
   fault = ChipFault { reason: "too many bit errors" }
   for _ in 0..5 { Chip.read_spare.answer_next(List.filled(8, u8(0xff))) }
-  Chip.read_spare.answer_next(fault)
+  for _ in 0..2 { Chip.read_spare.answer_next(fault) }
   unlisted = failed_scan()
   expect unlisted.chip == Chip.info and unlisted.block == 5
   expect unlisted.problem == :unreadable(fault)
