@@ -26,6 +26,13 @@ pub fn Record.bad_blocks(self) -> List<BadBlock> {
   }
 }
 
+pub fn Record.erase(edit self, block: Size) {
+  match edit self {
+    :with_store(record) => record.erase(block)
+    :on_chip(record) => record.erase(block)
+  }
+}
+
 pub fn Record.program(edit self, block: Size, page: Size, data: [u8], spare: [u8] = []) {
   match edit self {
     :with_store(record) => record.program(block, page, data, spare)
