@@ -1,6 +1,9 @@
 // A carry-over reads a mark on its source.
 
-import factory_marks { BadBlock, Chip, Memory, Store, StoreFault, WentBad, scan }
+import factory_marks {
+  BadBlock, Chip, ChipFault, ChipInfo, GoodBlock, Memory, Progress, Store, StoreFault, WentBad,
+  scan,
+}
 import ./either_record { Record, either_record }
 import ./on_chip_helpers { new_chip, retired }
 
@@ -68,4 +71,104 @@ test "with no pages, no marker is read" {
   reads = Chip.read_spare.calls.size
   record.carry_over(4, 5, 0)
   expect Chip.read_spare.calls.size == reads and record.bad_blocks() == []
+}
+
+// A driver that stops the test at any write to a block whose mark it has given, to any call.
+type Witness {
+  shown: Set<Size> = Set(),
+  stalls_after_a_mark: Bool = false,  // If so, the next `identify` after a mark gets no answer.
+  is_stalled: Bool = false,
+}
+
+Witness is Chip {
+  forward read_data
+
+  fn identify(edit self) -> ChipInfo fails ChipFault {
+    if replace(edit @is_stalled, false) { fail ChipFault { reason: "no answer" } }
+    Chip.identify()
+  }
+
+  fn read_spare(edit self, block: Size, page: Size) -> List<u8> fails ChipFault {
+    spare = Chip.read_spare(block, page)
+    if page == 0 and spare[0] != 0xff {
+      @shown.add(block)
+      @is_stalled = replace(edit @stalls_after_a_mark, false)
+    }
+
+    spare
+  }
+
+  fn erase(self, target: GoodBlock) -> Chip.erase fails ChipFault {
+    if @shown.has(target.block) { panic("marked block {target.block} was erased") }
+    Chip.erase(target)
+  }
+
+  fn program(self, target: GoodBlock, page: Size, data: [u8], spare: [u8]) -> Chip.program
+      fails ChipFault {
+    if @shown.has(target.block) { panic("marked block {target.block} was programmed") }
+    Chip.program(target, page, data, spare)
+  }
+}
+
+type Block = Int where 0 <= it < 4
+type Few = Int where 0 <= it <= 4
+
+// What goes wrong in one carry-over.
+type Trouble = nothing | stall | failing_program | failing_store | cut(Few, Progress)
+
+type Step =
+  | mark(Block)
+  | fade(Block)
+  | carry_over(Block, Block, Few, Trouble)
+  | erase(Block)
+  | restart
+
+type Life = List<Step> where it.size <= 30
+
+test "no block is written once its mark has been read, and no other is listed as marked" (
+  marked: Block,
+  steps: Life,
+) {
+  var record = either_record(), witness = Witness {}, unsaved = Set<Size>()
+  for block in 0..4 { record.program(block, 0, "data") }
+
+  var had_mark = Set<Size>()
+  for step in [Step.mark(marked)] + steps {
+    match step {
+      :mark(block) => {
+        Chip.set_marker(block, 0)
+        had_mark.add(block)
+      }
+      :fade(block) => Chip.set_marker(block, 0xff)
+      :carry_over(source, destination, pages, trouble) => {
+        witness.stalls_after_a_mark = trouble is :stall
+        if trouble is :failing_program { Chip.failing_programs.add(destination) }
+        Store.is_writable = trouble is not :failing_store
+        if trouble is :cut(writes, progress) { Chip.cut_power(writes, progress) }
+
+        {
+          with Chip = edit witness { record.carry_over(source, destination, pages) }
+          if pages > 0 { _ = unsaved.swap_remove(source) }
+        } catch failure {
+          if failure is StoreFault(_) { unsaved.add(source) }
+        }
+
+        witness.stalls_after_a_mark = false
+        Chip.failing_programs.clear()
+        Store.is_writable = true
+        Chip.restore_power()
+      }
+      :erase(block) => with Chip = edit witness { record.erase(block) } catch _ {}
+      :restart => {
+        // Firmware was told of a fault in the store, and didn't repeat the call.
+        witness.shown.retain(block => not unsaved.has(block))
+        Memory.restart()
+        record = with Chip = edit witness { record.another() }
+        unsaved.clear()
+      }
+    }
+
+    expect record.bad_blocks()
+      .all(entry => entry.cause != :factory_mark or had_mark.has(entry.block))
+  }
 }
