@@ -3,8 +3,6 @@
 ## Open questions
 - Should a carry-over copy the source's marker byte with the rest of the spare area? It doesn't,
   since the next scan or start would take the good destination for factory-bad (rule 21).
-- Should a carry-over list an unlisted source whose marker isn't all ones? It doesn't. Only a scan
-  or a start judges markers, so an erase of that block before the next one still wipes the mark.
 
 ## Rules that must always hold
 1. A chip's first scan lists exactly the blocks whose marker byte isn't all ones. A later scan lists
@@ -47,6 +45,8 @@
     if it fails, or gives wrong bytes or the wrong size.
 23. A start that can't read the data of two table blocks that are neither listed nor marked writes
     nothing, and gives no record.
+24. A block is never erased or programmed once a scan, a start or a carry-over has read its mark,
+    apart from the unsaved marks and lost tables that README.md warns of.
 
 Rules 1 and 3 to 13 hold for a start too, with the chip's table and the memory as its store.
 
@@ -54,7 +54,7 @@ Rules 1 and 3 to 13 hold for a start too, with the chip's table and the memory a
 - A chip is the record's own only if both its serial and its geometry are the same. The store goes
   by the serial alone.
 - A mark that first shows in a later scan counts as a factory mark, unless the block was already
-  retired. Markers aren't checked between scans.
+  retired. Between scans, only a carry-over reads a marker, and only its source's.
 - Retiring a block doesn't mark it, so other software that reads the markers won't see it.
 - A scan stops at the first unlisted block that fails two reads in a row, or whose spare area has
   the wrong size even once. The marks that it saw until then stay saved.
@@ -73,6 +73,11 @@ Rules 1 and 3 to 13 hold for a start too, with the chip's table and the memory a
 - With two records of one chip, one lists what the other added only once a call of its own names
   that block. It won't write to the block in the meantime.
 - The package doesn't track which pages are programmed, so programming one twice isn't refused.
+- A carry-over reads its source's marker after it has erased the destination and read the first
+  page's data, so one that fails sooner lists no mark. As in a scan, a mark is listed if the chip
+  then doesn't say who it is, but not if another chip answers or the spare area has the wrong size.
+- A carry-over doesn't save a source that its record lists as retired, even if it shows a mark. So
+  the pages can be rescued while the store is down.
 - A first page that's all ones apart from its marker counts as blank, and isn't carried over.
 - If the chip changes once a carry-over has erased its destination, or the store comes to list that
   block, the call stops with a `ChipFault`. A `Refusal` would say that the block is as it was.
@@ -108,6 +113,8 @@ Rules 1 and 3 to 13 hold for a start too, with the chip's table and the memory a
 - A record from an earlier start still saves after a later start has failed, and saves what's held.
 - What a record failed to save is held in memory, so other records and starts do know of it. It
   doesn't count as a new mark or listing, so it can't fail a start.
+- A carry-over saves its source's mark as it ends, so after it has programmed the destination. If
+  that save fails, the call fails with a `StoreFault`, whatever else went wrong.
 - Retiring a listed block fails if the start found only one copy, and it still can't be restored.
 - An erase or a program goes by the memory, and doesn't read the copies. If both are lost while the
   firmware runs, the next save writes them again from memory.

@@ -185,6 +185,10 @@ The marker byte isn't carried over, since it would make a good destination look 
 carry-over that fails partway leaves the destination with only some of the pages, or part of one.
 The source is as it was, so you can repeat the call.
 
+If a carry-over reads a mark on an unlisted source, it lists the source as a factory mark, even if
+the call then fails for another reason. If that can't be saved, the call fails with a `StoreFault`,
+and that record still refuses the block. Repeating the call saves the mark, even if it has faded.
+
 ## Calls
 | Call | What it does |
 |-|-|
@@ -195,7 +199,7 @@ The source is as it was, so you can repeat the call.
 | `unlisted.list_in_memory()` | Does what `list` does, for a failed start. The entry is held until the next start saves it. |
 | `record.erase(block)` | Erases a good block. |
 | `record.program(block, page, data, spare)` | Programs a page of a good block. `spare` is optional, and has to leave the marker all ones. |
-| `record.carry_over(source, destination, pages)` | Erases the destination, and gives it that many pages from the start of the source, lowest first, with their spare areas. A page that's all ones isn't programmed, so you can still use it. The source may be listed. It's refused as an erase of the destination would be, for a source that doesn't exist, is reserved or is the destination (`:same_block`), and for `:too_many_pages`. |
+| `record.carry_over(source, destination, pages)` | Erases the destination, and gives it that many pages from the start of the source, lowest first, with their spare areas. A page that's all ones isn't programmed, so you can still use it. The source may be listed, and is listed if it shows a mark. With 0 pages, no marker is read. It's refused as an erase of the destination would be, for a source that doesn't exist, is reserved or is the destination (`:same_block`), and for `:too_many_pages`. |
 | `record.retire(block, reason)` | Adds a block to the table. A listed block keeps its first cause. If the store fails, so does the call, but this record still refuses the block. |
 | `record.bad_blocks()`, `record.cause(block)` | The table, lowest block first, or one block's entry. |
 | `record.chip()` | The serial and geometry of the chip that was scanned. |
@@ -313,8 +317,8 @@ your bytes, that no fault is hidden, or that a good block isn't refused.
 **Checked by the compiler,** for the whole package and any function that's added to it:
 - Apart from a save of the chip's own table, only `record.erase` erases, and only `record.program`
   programs. A carry-over goes through those two.
-- Only a scan or a start makes a new table. Only those, an erase, a program, a retire or a save adds
-  to one, and the only other call that writes to the store is `list`.
+- Only a scan or a start makes a new table. Only those, an erase, a program, a carry-over, a retire
+  or a save adds to one, and the only other call that writes to the store is `list`.
 - A scan asks the chip only for its identity and its spare areas, and `list` and `list_in_memory`
   only for its identity.
 - No code outside the package can make a record, a `GoodBlock` or an `UnlistedBlock`, or call

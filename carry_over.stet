@@ -3,7 +3,8 @@
 part of factory_marks
 
 // Erases the destination, and gives it the source's first pages with their spare areas, apart from
-// the marker. A blank page isn't programmed. The source may be listed, and is only read.
+// the marker. A blank page isn't programmed. The source may be listed, and is only read. If it
+// shows a mark, it's listed for that.
 pub fn ScanRecord.carry_over(edit self, source: Size, destination: Size, pages: Size)
     fails Refusal | WentBad | ChipFault | StoreFault uses Chip, Store {
   spec geometry = (old self).chip().geometry
@@ -156,7 +157,8 @@ spec fn a_write_failed() -> Bool { Chip.erase returned :failed or Chip.program r
 fn ScanRecord.carry_page(edit self, source: Size, destination: Size, page: Size) {
   spec geometry = (old self).chip().geometry
 
-  proved require destination < @chip().geometry.blocks and page < @chip().geometry.pages_per_block
+  proved require source < @chip().geometry.blocks and destination < @chip().geometry.blocks
+  proved require page < @chip().geometry.pages_per_block
 
   claim before Chip.program(_, sent_page, data, spare) {
     sent_page == page and is_page_that_was_read(geometry, source, page, data, spare)
@@ -177,6 +179,7 @@ fn ScanRecord.carry_page(edit self, source: Size, destination: Size, page: Size)
   data = Chip.read_data(source, page)
   check_read(chip, data, chip.geometry.data_size)
   var spare = Chip.read_spare(source, page)
+  if page == 0 { @keep_mark(source, spare) }
   check_read(chip, spare, chip.geometry.spare_size)
 
   // The source's mark would make the next scan take the destination for factory-bad.
@@ -187,6 +190,29 @@ fn ScanRecord.carry_page(edit self, source: Size, destination: Size, page: Size)
   @program(destination, page, data, spare) catch Refusal(refusal) {
     fail ChipFault { reason: "the carry-over stopped at page {page}: {refusal}" }
   }
+}
+
+// Lists the source if the spare area of its first page has just shown a mark. If an earlier call
+// couldn't save the mark, this does, though it may have faded by now.
+fn ScanRecord.keep_mark(edit self, source: Size, spare: [u8]) {
+  proved require source < @chip().geometry.blocks
+
+  if @cause(source) is some(cause) {
+    if cause == :factory_mark { @sync(source) }
+    return
+  }
+
+  geometry = @chip().geometry
+  if spare.size != geometry.spare_size or spare[geometry.marker_offset] == 0xff { return }
+
+  // As in a scan, a chip that just doesn't answer may still be this one.
+  connected = Chip.identify() catch fault {
+    @list(source, :factory_mark)
+    fail fault
+  }
+
+  if connected != @chip() { fail ChipFault { reason: "another chip answered" } }
+  @list(source, :factory_mark)
 }
 
 // The chip is asked even after a blank area, which is how another chip or an empty socket may read.

@@ -23,6 +23,7 @@ claim never uses Store.put except [
   UnlistedBlock.list,
   ScanRecord.erase,
   ScanRecord.program,
+  ScanRecord.carry_over,
   ScanRecord.retire,
 ]
 
@@ -32,6 +33,7 @@ claim never uses Table.add except [
   start,
   ScanRecord.erase,
   ScanRecord.program,
+  ScanRecord.carry_over,
   ScanRecord.retire,
   ScanRecord.save,
 ]
@@ -689,13 +691,20 @@ pub fn ScanRecord.retire(edit self, block: Size, reason: Reason)
   claim @differs_only_at(block, old self)
 
   @check_block(block)
+  @list(block, :retired(reason))
+}
+
+// Puts a block in the table and the store. A cause that either has already comes first.
+fn ScanRecord.list(edit self, block: Size, cause: Cause) {
+  proved require block < @chip().geometry.blocks
+
   @sync(block) catch fault {
     // This record has to refuse the block even so. Its next call that names the block saves it.
-    reveal @findings.bad.add(block, :retired(reason))
+    reveal @findings.bad.add(block, cause)
     fail fault
   }
 
-  if @cause(block) is none { @add_retired(block, reason) }
+  if @cause(block) is none { @add_entry(block, cause) }
 }
 
 // The chip that's connected is the one that was scanned, and it has this block.
@@ -779,14 +788,14 @@ fn ScanRecord.good_block(self, block: Size) -> GoodBlock {
 fn ScanRecord.give_up_on(edit self, block: Size, reason: Reason) {
   proved require block < @chip().geometry.blocks
 
-  @add_retired(block, reason)
+  @add_entry(block, :retired(reason))
   fail WentBad { block, reason }
 }
 
 // The table comes first, so that this record refuses the block even if the store fails.
-fn ScanRecord.add_retired(edit self, block: Size, reason: Reason) {
+fn ScanRecord.add_entry(edit self, block: Size, cause: Cause) {
   proved require block < @chip().geometry.blocks
 
-  reveal @findings.bad.add(block, :retired(reason))
-  Store.put(@chip().serial, block, :retired(reason))
+  reveal @findings.bad.add(block, cause)
+  Store.put(@chip().serial, block, cause)
 }

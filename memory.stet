@@ -5,7 +5,7 @@ part of factory_marks
 // How far an entry has got toward being saved.
 type Standing =
   | found_by_start  // A mark or a listing, which a start has to save before it gives a record.
-  | added_later     // A retired block, which isn't on the chip yet.
+  | added_later     // A record's entry, which isn't on the chip yet.
   | in_a_copy
   | in_both_copies
 

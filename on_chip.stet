@@ -195,9 +195,12 @@ pub fn ChipRecord.carry_over(edit self, source: Size, destination: Size, pages: 
   with Store = @store() {
     @scanned.carry_over(source, destination, pages) catch failure {
       if failure is WentBad(_) | Refusal(:bad_block(_)) { @save_if_held(destination) }
+      if failure is not Refusal(_) { @save_mark_of(source, pages) }
       fail failure
     }
   }
+
+  @save_mark_of(source, pages)
 }
 
 // Takes a block out of use for good, even a table block. A listed one keeps its first cause.
@@ -240,6 +243,11 @@ fn ChipRecord.check_not_reserved(self, block: Size) {
 // One copy will do here, so that a chip that's down to one still refuses its bad blocks as bad.
 fn ChipRecord.save_if_held(edit self, block: Size) {
   if Memory.get(@chip(), block) is some(entry) and not entry.is_on_chip() { @save() }
+}
+
+// A retired source is left as it is, so that its pages can be rescued while nothing can be saved.
+fn ChipRecord.save_mark_of(edit self, source: Size, pages: Size) {
+  if pages > 0 and @cause(source) == :factory_mark { @save_if_held(source) }
 }
 
 // The table blocks are read again, since a copy may have been lost since the last save.

@@ -1,8 +1,8 @@
 // Carrying a block's pages over to another block.
 
 import factory_marks {
-  BadBlock, Chip, ChipFault, ChipInfo, FakeChip, Geometry, Memory, Progress, Store, StoreFault,
-  WentBad, scan, small_geometry, start,
+  BadBlock, Chip, ChipFault, ChipInfo, FakeChip, Geometry, GoodBlock, Memory, Progress, Store,
+  StoreFault, WentBad, scan, small_geometry, start,
 }
 import ./either_record { Record, either_record }
 import ./helpers { factory_bad }
@@ -37,11 +37,23 @@ fn fill(edit record: Record, block: Size, pages: Size) {
 
 fn writes() -> Size { Chip.erase.calls.size + Chip.program.calls.size }
 
+// Notes the pages that are programmed, apart from those of a save in the last four blocks.
+type Spy { pages: List<Size> = [] }
+
+Spy is Chip {
+  forward identify, read_data, read_spare, erase
+
+  fn program(edit self, target: GoodBlock, page: Size, data: [u8], spare: [u8]) -> Chip.program {
+    if target.block < 12 { @pages.push(page) }
+    Chip.program(target, page, data, spare)
+  }
+}
+
 // Makes a carry-over, and returns the pages that it programmed, in order.
 fn carry(edit record: Record, source: Size, destination: Size, pages: Size) -> List<Size> {
-  before = Chip.program.calls.size
-  record.carry_over(source, destination, pages)
-  Chip.program.calls[before..].map(call => call.args.page)
+  var spy = Spy {}
+  with Chip = edit spy { record.carry_over(source, destination, pages) }
+  spy.pages
 }
 
 test "the pages before a failed program are carried over, with their spare areas" {
@@ -210,11 +222,11 @@ test "the source's mark isn't carried over" with Chip = FakeChip.new("a", [3], l
   expect record.table_after_restart() == factory_bad([3])
 }
 
-test "a page with nothing but a mark is blank, and the mark is left for the next scan" {
+test "a page with nothing but a mark is blank, and its block is listed" {
   var record = either_record()
   Chip.set_marker(4, 0)
   expect carry(edit record, 4, 5, 4) == []
-  expect record.bad_blocks() == []
+  expect record.bad_blocks() == factory_bad([4])
   expect record.table_after_restart() == factory_bad([4])
 }
 

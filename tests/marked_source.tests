@@ -65,6 +65,55 @@ test "the record refuses a source whose mark the store couldn't save" {
   expect Chip.erased == [5]
 }
 
+test "repeating the call saves a mark that it couldn't, though that has faded" {
+  var record = record_with_data()
+  Chip.set_marker(4, 0)
+  if record is :on_chip(_) {
+    Chip.cut_power(each(1..6), :undone)
+  } else if each(false, true) {
+    Store.is_writable = false
+  } else {
+    Store.get.answer_next(none)
+    Store.get.answer_next(StoreFault { reason: "no answer" })
+  }
+
+  expect record.carry_over(4, 5, 1) fails StoreFault { .. }
+  expect record.bad_blocks() == [marked_4]
+
+  Chip.restore_power()
+  Store.is_writable = true
+  Chip.set_marker(4, 0xff)
+  record.carry_over(4, 5, 1)
+  expect record.table_after_restart() == [marked_4]
+}
+
+test "the pages of a retired source are rescued while its entry can't be saved"
+    with Chip = new_chip([12, 13]) {
+  var record = record_with_data()
+  Store.is_writable = false
+  Chip.failing_erases.add(14)
+  expect record.retire(4, :worn_out) fails StoreFault { .. }
+
+  Chip.set_marker(4, 0)
+  record.carry_over(4, 5, 1)
+  expect Chip.read_data(5, 0).starts_with("ab")
+}
+
+test "a marker isn't believed from another chip, or in a spare area of the wrong size" {
+  var record = record_with_data()
+  if each(false, true) {
+    Chip.read_spare.answer_next(List.filled(each(0, 7, 9), u8(0)))
+  } else {
+    // The chip is identified twice before the erase, and once after the read of the data.
+    Chip.read_spare.answer_next(List.filled(8, u8(0)))
+    for _ in 0..3 { Chip.identify.answer_next(Chip.info) }
+    Chip.identify.answer_next(ChipInfo { ..Chip.info, serial: "b" })
+  }
+
+  expect record.carry_over(4, 5, 1) fails ChipFault { .. }
+  expect record.bad_blocks() == [] and record.table_after_restart() == []
+}
+
 test "with no pages, no marker is read" {
   var record = record_with_data()
   Chip.set_marker(4, 0)

@@ -6,6 +6,7 @@ import factory_marks {
 }
 import tasks
 import ./either_record { Record, either_record }
+import ./helpers { factory_bad }
 import ./on_chip_helpers { holders, new_chip, retired }
 
 shared type Board { chip: FakeChip, store: FakeStore = FakeStore {}, saved: List<Size> = [] }
@@ -107,6 +108,28 @@ test "tasks that set up and retire at the same time agree on the chip's own tabl
   expect tables[0].map(entry => entry.block) == [0, 1, 2, 3, 7, 12]
   expect tables.all(entries => entries == tables[0])
   expect holders(Chip.chip, tables[0]) == [13, 14]
+}
+
+// Returns the table that the task's record ends up with.
+fn move_marked_block(first: Record, destination: Size) -> List<BadBlock> {
+  var record = first.another()
+  _ = tasks.sleep(1ms)
+  Chip.chip.set_marker(3, 0)
+  _ = tasks.sleep(1ms)
+  record.carry_over(3, destination, 1)
+  _ = tasks.sleep(1ms)
+  expect record.erase(3) fails :bad_block(_)
+  record.bad_blocks()
+}
+
+test "tasks that read the same mark at the same time save it once"
+    with Chip, Store = Board { chip: new_chip() }, Memory = SharedRam.new() {
+  first = either_record()
+  destinations: List<Size> = [4, 5, 6]
+  tables = simulate(only: [], () => tasks.map(destinations, to => move_marked_block(first, to)))
+  expect tables == List.filled(3, factory_bad([3])) and Store.saved.size <= 1
+  Chip.chip.set_marker(3, 0xff)
+  expect first.table_after_restart() == factory_bad([3])
 }
 
 // Tries block 7 first, as the other tasks do. Returns whether this is the task that saw it go bad.
