@@ -250,9 +250,10 @@ that `:undone`, `:half_done` or `:done`. For a restart, call `Chip.restore_power
 - After each read, a scan asks the chip who it is. If another chip answers, the scan fails and saves
   nothing more. Any other new mark is offered to the store before the scan reads on or fails, and no
   record is returned until each has been saved.
-- A scan fails with an `UnlistedBlock` just if a mark couldn't be saved, or a read failed and the
-  same chip still answered. It names that chip and that block, and keeps the store's or the driver's
-  fault. A scan never lists a block for being unreadable.
+- A scan fails with an `UnlistedBlock` just if a mark couldn't be saved, or two reads in a row of
+  one marker failed and the same chip still answered. It names that chip and that block, and keeps
+  the store's or the driver's fault. A failed read doesn't stop a scan if the next one works, and a
+  scan never lists a block for being unreadable.
 - `list` saves only the block that its failure names, with the cause that goes with the problem, and
   only if that chip has just identified itself. If it succeeds, the store has the block.
 - An erase or a program reaches the chip at most once, only for the block that you named, only if
@@ -274,9 +275,9 @@ that `:undone`, `:half_done` or `:done`. For a restart, call `Chip.restore_power
   it. A record gains an entry only in those ways, or from the store.
 - An entry is put only once in a call, and only after the store has said that it has none.
 - A call fails only for one of the reasons above, so a good block isn't refused. It never hides a
-  fault of the driver or the store. What a `WentBad` says is true, as is what a `Refusal` of an
-  erase, a program, a retire or a `list` says. The package never panics, though it can run out of
-  memory.
+  fault of the driver or the store, apart from a scan's read that then works. What a `WentBad` says
+  is true, as is what a `Refusal` of an erase, a program, a retire or a `list` says. The package
+  never panics, though it can run out of memory.
 
 **Proved of any series of those calls** (proved.stet), with any restarts, faults and faded marks,
 and any number of records and chips. These assume that the store doesn't lose or change an entry.

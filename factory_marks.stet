@@ -361,12 +361,19 @@ spec fn is_mark_that_was_read(serial: Str, block: Size, cause: Cause) -> Bool {
 }
 
 spec fn a_scan_went_wrong() -> Bool {
-  a_port_failed() or a_spare_was_misread() or the_chip_changed()
+  a_port_failed() or a_read_failed_twice() or a_spare_was_misread() or the_chip_changed()
 }
 
-// A read failed, though the chip never stopped answering as itself.
+// A read failed, the same block's failed again, and none has worked since the first.
+spec fn a_read_failed_twice() -> Bool {
+  not after Chip.read_spare(block, _) failed _ {
+    Chip.read_spare(block) never failed or Chip.read_spare returned _
+  }
+}
+
+// Two reads in a row failed, though the chip never stopped answering as itself.
 spec fn a_block_is_to_blame() -> Bool {
-  Chip.read_spare failed _ and Chip.identify never failed and not the_chip_changed()
+  a_read_failed_twice() and Chip.identify never failed and not the_chip_changed()
 }
 
 // It names the chip and the block that the trouble was with, and keeps the port's own fault.
@@ -374,6 +381,9 @@ spec fn is_what_stopped_the_scan(unlisted: UnlistedBlock) -> Bool {
   chip = unlisted.chip
   Chip.identify returned chip and not the_chip_changed() and match unlisted.problem {
     :unreadable(fault) => Chip.read_spare(unlisted.block, 0) failed fault
+      and after Chip.read_spare(block, _) failed _ {
+        block == unlisted.block or Chip.read_spare returned _
+      }
     :mark_not_saved(fault) => Store.put(chip.serial, unlisted.block, :factory_mark) failed fault
     :may_hide_table(_) => false
   }
@@ -391,8 +401,9 @@ spec fn a_spare_did_not_fit(geometry: Geometry) -> Bool {
   any Chip.read_spare returned spare { spare.size != geometry.spare_size }
 }
 
+// This leaves out the reads and the writes, which each call has its own claims about.
 spec fn a_port_failed() -> Bool {
-  Chip.identify failed _ or Chip.read_spare failed _ or Store.get failed _ or Store.put failed _
+  Chip.identify failed _ or Store.get failed _ or Store.put failed _
 }
 
 spec fn was_read_as_marked(block: Int, geometry: Geometry) -> Bool {
@@ -430,7 +441,10 @@ fn read_marks(chip: ChipInfo, order: [Size]) -> ScanRecord {
     or not any is_marked(_, block) returned true { Store.put(chip.serial, block) never called }
 
   claim fails
-    == (a_port_failed() or a_spare_did_not_fit(chip.geometry) or another_chip_answered(chip))
+    == (a_port_failed()
+      or a_read_failed_twice()
+      or a_spare_did_not_fit(chip.geometry)
+      or another_chip_answered(chip))
 
   var bad = Table.new(chip.serial, chip.geometry.blocks)
   for block in 0..chip.geometry.blocks {
@@ -457,6 +471,7 @@ fn read_marks(chip: ChipInfo, order: [Size]) -> ScanRecord {
 
     invariant every each in order[..at] { was_checked(chip, each) }
     invariant not a_mark_was_dropped(chip)
+    invariant after Chip.read_spare failed _ { Chip.read_spare returned _ }
     invariant not a_spare_did_not_fit(chip.geometry) and not another_chip_answered(chip)
 
     // A listed block stays listed whatever its marker says, and it may not be readable at all.
