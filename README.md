@@ -298,6 +298,8 @@ give both the same answers.
 - A start writes only once it has scanned the markers to the end, and only if it found a whole copy
   or was asked to set up. Its record has all that the scan listed. A start that's refused, names a
   block or fails with a `ChipFault` has written nothing.
+- A start writes nothing and gives no record if it has found two table blocks unreadable that its
+  scan didn't list. Telling which are unreadable, and which block it names, are only tested.
 - Your erase or program of a reserved block fails and writes nothing, and no other block is refused
   as reserved. Apart from a save, a call writes only to the block that you named, on the record's
   own chip, and only if neither the record nor the memory lists it.

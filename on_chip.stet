@@ -19,7 +19,9 @@ pub fn start(set_up: Bool = false) -> ChipRecord
 
   claim if fails Refusal(_) or fails UnlistedBlock(_) or fails ChipFault(_) { wrote_nothing() }
   claim if succeeds {
-    any read_marks returned scanned { result.scanned.keeps_all_of(scanned) }
+    any read_marks returned scanned {
+      result.scanned.keeps_all_of(scanned) and not may_have_missed_the_table(scanned)
+    }
   }
 
   chip = Chip.identify()
@@ -46,6 +48,7 @@ pub fn start(set_up: Bool = false) -> ChipRecord
     if not set_up { fail Refusal.no_table }
   }
 
+  prove not may_have_missed_the_table(scanned)
   has_news = Memory.entries(chip).any((_, entry) => entry.standing == :found_by_start)
   scanned.save(found) catch fault {
     if has_news or not has_table { fail fault }
@@ -57,7 +60,24 @@ pub fn start(set_up: Bool = false) -> ChipRecord
 // Every block has been listed or read clean, and the chip has a table or is being set up.
 spec fn start_may_write(block: Size, set_up: Bool) -> Bool {
   has_table = any load_table returned found { found.any(one => one.is_whole()) }
-  (has_table or set_up) and any read_marks returned scanned { scanned.may_hold_a_copy(block) }
+  (has_table or set_up) and any read_marks returned scanned {
+    scanned.may_hold_a_copy(block) and not may_have_missed_the_table(scanned)
+  }
+}
+
+// Two table blocks that the scan didn't list gave no data.
+spec fn may_have_missed_the_table(scanned: ScanRecord) -> Bool {
+  any load_table returned found {
+    any one in found {
+      any other in found {
+        one.block != other.block and is_unseen(one, scanned) and is_unseen(other, scanned)
+      }
+    }
+  }
+}
+
+spec fn is_unseen(one: TableBlock, scanned: ScanRecord) -> Bool {
+  one.content is :unreadable(_) | :misread(_) and scanned.cause(one.block) is none
 }
 
 spec fn wrote_nothing() -> Bool { Chip.erase never called and Chip.program never called }
@@ -66,10 +86,15 @@ spec fn wrote_nothing() -> Bool { Chip.erase never called and Chip.program never
 fn check_for_newer_table(chip: ChipInfo, good: [TableBlock]) {
   proved require are_reserved(chip, good)
 
-  if good.count(one => one.is_unread()) < 2 { return }
+  claim succeeds == every one in good {
+    every other in good {
+      one.block == other.block or not (one.is_unread() and other.is_unread())
+    }
+  }
 
   for one in good {
-    if one.content is :unreadable(fault) | :misread(fault) {
+    :unreadable(fault) | :misread(fault) = one.content else continue
+    if good.any(other => other.block != one.block and other.is_unread()) {
       fail UnlistedBlock { chip, block: one.block, problem: :may_hide_table(fault) }
     }
   }
@@ -93,6 +118,8 @@ fn unread_and_unmarked(chip: ChipInfo, found: [TableBlock]) -> List<TableBlock> 
 // A good block that couldn't be read may hold the table, which setting up would replace.
 fn check_for_unread_table(scanned: ScanRecord, found: [TableBlock]) {
   proved require are_reserved(scanned.chip(), found)
+
+  claim succeeds == every one in found { not is_unseen(one, scanned) }
 
   for one in found {
     if scanned.cause(one.block) is not none { continue }
