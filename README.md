@@ -267,12 +267,15 @@ that `:undone`, `:half_done` or `:done`. For a restart, call `Chip.restore_power
 - If a carry-over succeeds, the chip reported the erase done, and each of those pages was either
   programmed or read as blank. A page that can't be read or has the wrong size fails it with a
   `ChipFault`. It retires only the destination, and only if the chip fails the erase or a program.
+- If a carry-over reads a mark on its source, and no other chip answers, the record lists the source
+  however the call ends. It's saved too, unless the call fails with a `StoreFault` or the record had
+  already retired it. The source's entry changes in no other way.
 - An erase or a program that the chip fails leaves the block in the record, with that cause. So does
   a `retire` once the record's chip has answered, whatever the store does, though a cause that the
   record has or the store shows comes first. No call removes a record's entry or changes its cause.
-- No good block is lost. A scan saves only the marks that it read. A record's call saves only the
-  block that you named, and only if you retired it, the chip failed it, or the record already had
-  it. A record gains an entry only in those ways, or from the store.
+- No good block is lost. A scan saves only the marks that it read. A record's call saves only a
+  block that you named, and only if you retired it, the chip failed it, a carry-over read its mark,
+  or the record already had it. A record gains an entry only in those ways, or from the store.
 - An entry is put only once in a call, and only after the store has said that it has none.
 - A call fails only for one of the reasons above, so a good block isn't refused. It never hides a
   fault of the driver or the store, apart from a scan's read that then works. What a `WentBad` says
@@ -284,9 +287,10 @@ and any number of records and chips. These assume that the store doesn't lose or
 - Once a scan has listed a block, a `retire` or a `list` of it has succeeded, or a call has failed
   with `WentBad`, no record ever erases or programs it. If the next start's `scan()` succeeds, it
   lists the block, with the cause that any earlier scan gave it.
-- With a single chip, a block is never erased or programmed once a scan has read its mark, even a
-  scan that then failed. That leaves out a mark that a scan named as unsaved, until a `list` of it
-  succeeds.
+- With a single chip, a block is never erased or programmed once a scan or a carry-over has read its
+  mark, even one that then failed. That leaves out a mark that a scan named as unsaved, until a
+  `list` of it succeeds. Until the store has the block, it also leaves out the source of a
+  carry-over that failed with a `StoreFault`, or that its record had already retired.
 
 It's also proved that two scans give the same table in any two orders, if the chip and the store
 give both the same answers.
@@ -305,7 +309,8 @@ give both the same answers.
   own chip, and only if neither the record nor the memory lists it.
 - A carry-over never erases or programs its source, even to save. One from or to a reserved block
   fails and writes nothing. One that succeeds has carried the pages over as it does with a store.
-  That it then leaves the destination alone is only tested.
+  That it then leaves the destination alone is only tested. If it reads a mark on its source, and no
+  other chip answers, the record lists the source. Saving that is only tested.
 - A `WentBad`, or a `retire` that succeeds or fails with a `StoreFault`, leaves the block in the
   record. No call removes a record's entry or changes its cause, and none panics.
 - A save plans to erase a copy that it has read only if another good block has the new table, or

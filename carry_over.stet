@@ -15,8 +15,12 @@ pub fn ScanRecord.carry_over(edit self, source: Size, destination: Size, pages: 
   claim before Chip.program(target, _, _, _) { target.block != source }
   claim before Chip.read_data(block, page) { block == source and page < pages and is_valid }
   claim before Chip.read_spare(block, page) { block == source and page < pages and is_valid }
-  claim before Chip.program { read_only_spares_of(source) }
+  claim before Chip.program {
+    read_only_spares_of(source) and (old self).is_unsaved(destination)
+  }
+
   claim read_only_spares_of(source)
+  claim Chip.read_spare never called or any Chip.identify returned chip { chip == @chip() }
 
   // The destination is erased once, and then gets some of the source's pages, lowest first.
   claim before Chip.erase(target) {
@@ -67,18 +71,28 @@ pub fn ScanRecord.carry_over(edit self, source: Size, destination: Size, pages: 
   }
 
   claim a_write_failed() or @learned_only_from_store(destination, old self)
-  claim @differs_only_at(destination, old self)
+  claim @differs_only_at_either(source, destination, old self)
   claim before Store.put(serial, saved, cause) {
-    saved == destination
+    is_destination = saved == destination
       and (old self).may_save(serial, destination)
       and (a_write_failed() or cause == (old self).cause(destination))
+    is_destination or (saved == source and (old self).may_save_mark(serial, source, cause))
   }
+
+  // The source is listed just if it shows a mark, and a mark that isn't saved fails the call.
+  claim @judged_by_marker(source, old self)
+  claim @kept_mark_of(source, old self) or fails StoreFault(_)
+  claim if succeeds and pages > 0 and @cause(source) == :factory_mark { @is_saved(source) }
 
   @check_block(source)
   if source == destination { fail Refusal.same_block(source) }
   if pages > @chip().geometry.pages_per_block { fail Refusal.too_many_pages(pages) }
 
   @erase(destination)
+
+  // This may be the repeat of a call that couldn't save a mark, which may have faded since.
+  if pages > 0 and @cause(source) == :factory_mark { @sync(source) }
+
   for page in 0..pages {
     invariant @keeps_all_of(old self) and @cause(destination) is none
     invariant every done in 0..page { was_carried(geometry, source, done) }
@@ -86,8 +100,14 @@ pub fn ScanRecord.carry_over(edit self, source: Size, destination: Size, pages: 
       done < page and outcome == :done
     }
 
-    invariant not a_page_was_unreadable(geometry)
-    invariant Store.put never called
+    invariant not a_page_was_unreadable(geometry) and not another_chip_answered(@chip())
+    invariant every Store.put(_, saved, _) returned _ { saved == source }
+    invariant Store.put never failed and @is_unsaved(destination)
+    invariant @cause(source) is not none or Store.put never called
+    invariant @differs_only_at_either(source, destination, old self)
+    invariant read_only_spares_of(source)
+    invariant @judged_by_marker(source, old self) and @kept_mark_of(source, old self)
+    invariant pages == 0 or @cause(source) != :factory_mark or @is_saved(source)
 
     @carry_page(source, destination, page)
   }
@@ -127,9 +147,55 @@ spec fn was_carried(geometry: Geometry, source: Size, page: Int) -> Bool {
   Chip.program(_, page) returned :done or (has_no_data and has_no_spare)
 }
 
-// proved.stet needs this, to tell a carry-over's reads of a marker from a scan's.
 spec fn read_only_spares_of(source: Size) -> Bool {
   every Chip.read_spare(block, _) returned _ { block == source }
+}
+
+spec fn ScanRecord.differs_only_at_either(self, one: Size, two: Size, earlier: ScanRecord) -> Bool {
+  every other: Size {
+    other == one or other == two or @cause(other) == earlier.cause(other)
+  }
+}
+
+spec fn ScanRecord.is_unsaved(self, block: Size) -> Bool {
+  serial = @chip().serial
+  Store.put(serial, block) never called and not Store.get(serial, block) returned some(_)
+}
+
+spec fn ScanRecord.was_shown_a_mark(self, source: Size) -> Bool {
+  geometry = @chip().geometry
+  any Chip.read_spare(block, page) returned spare {
+    block == source
+      and page == 0
+      and spare.size == geometry.spare_size
+      and spare[geometry.marker_offset] != 0xff
+  }
+}
+
+// It's a mark that this call has read and no other chip may have given, or one that the record had.
+spec fn ScanRecord.may_save_mark(self, serial: Str, source: Size, cause: Cause) -> Bool {
+  is_new = @was_shown_a_mark(source) and not another_chip_answered(@chip())
+  serial == @chip().serial
+    and is_new_entry(serial, source)
+    and cause == :factory_mark
+    and (is_new or @cause(source) == :factory_mark)
+}
+
+// A source that shows a mark gets that cause or the store's, and any other is as it was.
+spec fn ScanRecord.judged_by_marker(self, source: Size, earlier: ScanRecord) -> Bool {
+  cause = @cause(source)
+  is_listed = cause == :factory_mark or Store.get(@chip().serial, source) returned cause
+  is_marked = @was_shown_a_mark(source)
+  (cause == earlier.cause(source) or (is_marked and is_listed))
+    and (cause is not none or not is_marked or another_chip_answered(@chip()))
+}
+
+// If this chip showed a mark, the store has the block, unless the record had already retired it.
+spec fn ScanRecord.kept_mark_of(self, source: Size, earlier: ScanRecord) -> Bool {
+  not @was_shown_a_mark(source)
+    or another_chip_answered(@chip())
+    or earlier.cause(source) is some(:retired(_))
+    or @is_saved(source)
 }
 
 spec fn is_marker(geometry: Geometry, page: Int, at: Int) -> Bool {
@@ -158,14 +224,15 @@ fn ScanRecord.carry_page(edit self, source: Size, destination: Size, page: Size)
   spec geometry = (old self).chip().geometry
 
   proved require source < @chip().geometry.blocks and destination < @chip().geometry.blocks
-  proved require page < @chip().geometry.pages_per_block
+  proved require source != destination and page < @chip().geometry.pages_per_block
 
   claim before Chip.program(_, sent_page, data, spare) {
     sent_page == page and is_page_that_was_read(geometry, source, page, data, spare)
   }
 
+  claim if succeeds { was_carried(geometry, source, page) }
   claim if succeeds {
-    was_carried(geometry, source, page) and Store.put never called
+    every Store.put(_, saved, _) returned _ { saved == source and @cause(source) is not none }
   }
 
   claim if succeeds {
@@ -174,12 +241,16 @@ fn ScanRecord.carry_page(edit self, source: Size, destination: Size, page: Size)
 
   claim if a_page_was_unreadable(geometry) { fails ChipFault(_) }
   claim if fails ChipFault(_) or fails StoreFault(_) { (old self).had_trouble_with(destination) }
+  claim @judged_by_marker(source, old self)
+  claim (old self).cause(source) is not none
+    or @kept_mark_of(source, old self)
+    or fails StoreFault(_)
 
   chip = @chip()
   data = Chip.read_data(source, page)
   check_read(chip, data, chip.geometry.data_size)
   var spare = Chip.read_spare(source, page)
-  if page == 0 { @keep_mark(source, spare) }
+  if page == 0 and @cause(source) is none { @list_if_marked(source, spare) }
   check_read(chip, spare, chip.geometry.spare_size)
 
   // The source's mark would make the next scan take the destination for factory-bad.
@@ -192,15 +263,9 @@ fn ScanRecord.carry_page(edit self, source: Size, destination: Size, page: Size)
   }
 }
 
-// Lists the source if the spare area of its first page has just shown a mark. If an earlier call
-// couldn't save the mark, this does, though it may have faded by now.
-fn ScanRecord.keep_mark(edit self, source: Size, spare: [u8]) {
+// `spare` has just been read from the source's first page, and nothing has had a chance to fail.
+fn ScanRecord.list_if_marked(edit self, source: Size, spare: [u8]) {
   proved require source < @chip().geometry.blocks
-
-  if @cause(source) is some(cause) {
-    if cause == :factory_mark { @sync(source) }
-    return
-  }
 
   geometry = @chip().geometry
   if spare.size != geometry.spare_size or spare[geometry.marker_offset] == 0xff { return }

@@ -437,9 +437,6 @@ fn read_marks(chip: ChipInfo, order: [Size]) -> ScanRecord {
   claim if succeeds { result.chip() == chip and lists_the_marks(result) }
   claim before Store.put(serial, block, _) { is_new_entry(serial, block) }
   claim another_chip_answered(chip) or not a_mark_was_dropped(chip)
-  claim another_chip_answered(chip)
-    or not any is_marked(_, block) returned true { Store.put(chip.serial, block) never called }
-
   claim fails
     == (a_port_failed()
       or a_read_failed_twice()

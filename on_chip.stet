@@ -214,19 +214,28 @@ pub fn ChipRecord.carry_over(edit self, source: Size, destination: Size, pages: 
 
   // So what's proved of the pages for a ScanRecord holds here too.
   claim if succeeds {
-    ScanRecord.carry_over(_, source, destination, pages) returned _ and ScanRecord.save never called
+    ScanRecord.carry_over(_, source, destination, pages) returned _
+      and (ScanRecord.save never called or @cause(source) == :factory_mark)
+  }
+
+  claim if @scanned.was_shown_a_mark(source) and not another_chip_answered(@chip()) {
+    @cause(source) is not none
   }
 
   @check_not_reserved(source)
   @check_not_reserved(destination)
+  prove not is_reserved(@chip(), source) and not is_reserved(@chip(), destination)
   with Store = @store() {
     @scanned.carry_over(source, destination, pages) catch failure {
+      prove @scanned.keeps_all_of((old self).scanned)
       if failure is WentBad(_) | Refusal(:bad_block(_)) { @save_if_held(destination) }
+      prove @scanned.keeps_all_of((old self).scanned)
       if failure is not Refusal(_) { @save_mark_of(source, pages) }
       fail failure
     }
   }
 
+  prove @scanned.keeps_all_of((old self).scanned)
   @save_mark_of(source, pages)
 }
 
@@ -279,6 +288,9 @@ fn ChipRecord.save_mark_of(edit self, source: Size, pages: Size) {
 
 // The table blocks are read again, since a copy may have been lost since the last save.
 fn ChipRecord.save(edit self) {
+  claim before Chip.erase(target) { (old self).scanned.may_hold_a_copy(target.block) }
+  claim before Chip.program(target, _, _, _) { (old self).scanned.may_hold_a_copy(target.block) }
+
   found = load_table(@chip()) catch fault { fail StoreFault { reason: fault.reason } }
   @scanned.save(found)
 }

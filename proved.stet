@@ -1,6 +1,8 @@
 // Rules about several calls. Only tests call these functions, which are here for their claims.
 
-import ./factory_marks { Cause, Chip, ChipInfo, Reason, ScanRecord, Store, UnlistedBlock, WentBad }
+import ./factory_marks {
+  Cause, Chip, ChipInfo, Reason, ScanRecord, Store, StoreFault, UnlistedBlock, WentBad,
+}
 
 // A call that firmware can make. A write or a retire starts with which of its records it uses, and
 // `list` has which of its failed scans.
@@ -53,19 +55,17 @@ pub fn live_on_one_chip(
   take records: List<ScanRecord>,
   steps: [Step],
 ) {
-  // Once a scan has read a block's mark, even one that then failed, the block is never written,
-  // unless the firmware was told that the mark isn't saved, and hasn't had it listed.
+  // Once a scan or a carry-over has read a block's mark, even one that then failed, the block is
+  // never written, unless the firmware was told that it isn't saved, and it hasn't been since.
   claim before Chip.erase(target) { spares_the_mark(target.block, chip, block) }
   claim before Chip.program(target, _, _, _) { spares_the_mark(target.block, chip, block) }
 
   var held = records, failures = List<UnlistedBlock>()
   for step in steps {
-    invariant not (is_only_chip(chip) and factory_marks.is_marked(chip, block) returned true)
-      or was_saved(chip.serial, block)
-      or was_named_as_unsaved(chip, block)
     invariant not has_shown_mark(chip, block)
       or was_saved(chip.serial, block)
       or was_named_as_unsaved(chip, block)
+      or note_maybe_unsaved(block) called
     invariant not was_listed_on_request(chip.serial, block) or was_saved(chip.serial, block)
 
     take_step(edit held, edit failures, step) catch _ {}
@@ -73,6 +73,10 @@ pub fn live_on_one_chip(
 }
 
 fn take_step(edit records: List<ScanRecord>, edit failures: List<UnlistedBlock>, step: Step) {
+  // A write goes by what the store has just said, and its block's marker isn't read in that step.
+  claim before Chip.erase(target) { is_clear_to_write(target.block) }
+  claim before Chip.program(target, _, _, _) { is_clear_to_write(target.block) }
+
   match step {
     :scan => records.push(factory_marks.scan())
     :scan_in_order(order) => records.push(factory_marks.scan_in_order(order))
@@ -86,9 +90,7 @@ fn take_step(edit records: List<ScanRecord>, edit failures: List<UnlistedBlock>,
       }
     }
     :carry_over(at, source, destination, pages) => if edit records.get(at) is some(record) {
-      record.carry_over(source, destination, pages) catch WentBad(_) {
-        note_went_bad(record.chip().serial, destination)
-      }
+      carry_over(edit record, source, destination, pages)
     }
     :retire(at, block, reason) => if edit records.get(at) is some(record) {
       record.retire(block, reason)
@@ -103,9 +105,34 @@ fn take_step(edit records: List<ScanRecord>, edit failures: List<UnlistedBlock>,
   }
 }
 
+fn carry_over(edit record: ScanRecord, source: Size, destination: Size, pages: Size) {
+  claim every chip: ChipInfo {
+    every block: Size {
+      not has_shown_mark(chip, block)
+        or was_saved(chip.serial, block)
+        or note_maybe_unsaved(block) called
+    }
+  }
+
+  // A retired source is left to the call that retired it, which failed if it didn't save it.
+  if record.cause(source) is some(:retired(_)) { note_maybe_unsaved(source) }
+  record.carry_over(source, destination, pages) catch failure {
+    if failure is WentBad(_) { note_went_bad(record.chip().serial, destination) }
+    if failure is StoreFault(_) { note_maybe_unsaved(source) }
+  }
+}
+
 // The claims look back at these calls.
 fn note_went_bad(_serial: Str, _block: Size) {}
+fn note_maybe_unsaved(_source: Size) {}
 fn note_unlisted(_unlisted: UnlistedBlock) {}
+
+spec fn is_clear_to_write(block: Size) -> Bool {
+  every Chip.read_spare(read_block, _) returned _ { read_block != block }
+    and last Chip.identify returned chip
+    and last Store.get(chip.serial, block) returned none
+    and not was_saved(chip.serial, block)
+}
 
 spec fn is_harmless(written: Size, serial: Str, block: Size) -> Bool {
   is_elsewhere = written != block or last Chip.identify returned chip and chip.serial != serial
@@ -114,23 +141,23 @@ spec fn is_harmless(written: Size, serial: Str, block: Size) -> Bool {
 
 spec fn spares_the_mark(written: Size, chip: ChipInfo, block: Size) -> Bool {
   was_ignored = was_named_as_unsaved(chip, block) and not was_listed_on_request(chip.serial, block)
+  was_left_unsaved = note_maybe_unsaved(block) called and not was_saved(chip.serial, block)
   written != block
     or not store_remembers(chip.serial, block)
     or not has_shown_mark(chip, block)
     or was_ignored
+    or was_left_unsaved
 }
 
 spec fn has_shown_mark(chip: ChipInfo, block: Size) -> Bool {
-  is_marked = any Chip.read_spare(read_block, _) returned spare {
+  is_marked = any Chip.read_spare(read_block, page) returned spare {
     read_block == block
+      and page == 0
       and spare.size == chip.geometry.spare_size
       and spare[chip.geometry.marker_offset] != 0xff
   }
 
-  // A carry-over reads its source's spare areas too, but only a scan judges a marker.
-  is_from_a_scan = ScanRecord.carry_over(_, block) never called
-    or factory_marks.is_marked(chip, block) returned true
-  is_only_chip(chip) and is_marked and is_from_a_scan
+  is_only_chip(chip) and is_marked
 }
 
 spec fn is_only_chip(chip: ChipInfo) -> Bool {

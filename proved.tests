@@ -2,7 +2,7 @@
 // Each helper takes a record, which can't be generated, so that its claim is tried on the fakes
 // alone, and not on made-up answers.
 
-import ./factory_marks { FakeChip, FakeStore, Geometry, StoreFault, scan, small_geometry }
+import ./factory_marks { FakeChip, FakeStore, Geometry, scan, small_geometry }
 
 with Chip = FakeChip.new("a", [1], Geometry { ..small_geometry, blocks: 3 })
 
@@ -91,4 +91,18 @@ test "a real life lists a mark that its scan couldn't save" with Store = FakeSto
 
   live_after_unsaved_mark(record, Chip.info)
   expect Chip.erase never called
+}
+
+fn live_after_carry_over(take record: ScanRecord, chip: ChipInfo) {
+  tested claim store_remembers("a", 2) and has_shown_mark(chip, 2)
+  tested claim note_maybe_unsaved never called
+
+  live_on_one_chip(chip, 2, [record], [:carry_over(0, 2, 0, 1), :erase(0, 2)])
+}
+
+test "a real life lists a mark that only a carry-over read" with Store = FakeStore {} {
+  record = scan()
+  Chip.set_marker(2, 0)
+  live_after_carry_over(record, Chip.info)
+  expect Chip.erased == [0]
 }
