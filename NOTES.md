@@ -11,7 +11,8 @@
 3. Nothing is erased without a scan record for that very chip, and only the package can make one.
 4. A factory-bad block is never erased, even when it later reads clean. If a scan can't save a mark,
    its failure names the block, and the firmware has to have that listed. If a start can't, the mark
-   is held in memory, where every record of the chip sees it.
+   is held in memory, where every record of the chip sees it. If a carry-over can't, its record
+   refuses the block.
 5. A block that goes bad later joins the same table with its cause, and no block ever leaves it.
 6. The table from a scan doesn't depend on the order that the blocks were read in.
 7. A block is listed or saved only if it showed a mark, failed a write, was retired, or couldn't be
@@ -30,7 +31,8 @@
 15. With the table on the chip, a power cut at any moment, or the loss of either copy, loses no
     entry that was saved in both, and changes no cause. Only a lost copy that comes back may change
     one, as README.md's limits say. A cut alone never stops the next start, or the next set-up if
-    the first was unfinished.
+    the first was unfinished, so long as the driver can read a torn page. If it can't, that set-up
+    names the block, and a start counts it as unreadable (rule 23).
 16. Saving the table writes only to that very chip's table blocks, never to a listed one, and never
     before every block is listed or has read clean.
 17. The last whole copy is never erased. Writing a copy leaves the marker all ones, and programs no

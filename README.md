@@ -71,8 +71,9 @@ fn keep_listing(unlisted: UnlistedBlock) {
 **An unsaved mark is still lost if it fades after the firmware drops the failure or loses power.**
 Its block is then taken for good, and can be erased. So list it before you scan again.
 
-A listed block never comes back. If your driver can fail every read while `identify` still works,
-this loop would list the whole chip, so check the driver's reason before you list a block.
+A listed block never comes back. If your driver can fail many reads for a while, and `identify`
+still works, this loop lists every one of those blocks, even the whole chip. So check the driver's
+reason before you list a block.
 
 ## With no store
 If the chip is your only lasting memory, call `start` in place of `scan`. It keeps two copies of the
@@ -107,7 +108,7 @@ fn main() {
 
 Only ask to set up a chip that you know is new, or whose first set-up didn't finish. **Don't answer
 every `:no_table` by setting up,** since a chip that has lost its table gives that too. The warning
-above about a driver that fails every read applies here as well.
+above about a driver that fails many reads applies here as well.
 
 If a start sees a whole copy, but can't read the data of two or more table blocks that are neither
 listed nor marked, those may hold a newer table. It writes nothing, and names the lowest with the
@@ -121,14 +122,20 @@ Saving fails with a `StoreFault` if the driver can't write, fewer than two table
 read back, or the table won't fit. Each page of a copy is read at least twice, so a read that fails,
 or gives wrong bytes or the wrong size, changes nothing if the next is right.
 
-**Limits**
+**Limits with no store,** beside [those of both ways](#limits)
 - **How many entries fit.** A copy has to fit in the data areas of one block, and takes 16 bytes and
   5 for each entry. That's 48 entries with 4 pages of 64 bytes, and 26,211 with 64 pages of 2,048. A
   block's number has to fit in 32 bits. Once the table is too long, every save fails, and the chip
   keeps the last table that fitted.
+- **A chip that can't save its table gets stuck.** With one good table block or a full table, a new
+  mark fails the start, even if it's just a flipped bit in one read of a marker. `program_or_move`
+  below then fails with a `StoreFault` and moves nothing, though `carry_over` itself still works.
+- **A driver that can't read a torn page,** as with ECC, makes the set-up after a cut name that
+  block. The loop above lists it, though it's good, and if that leaves only one good table block,
+  the set-up fails at every boot. After a later cut, it counts toward `:may_hide_table`.
 - **What's held only in memory.** That's a listing, a mark that a failed start saw, and an entry
-  whose save failed. The chip's records all refuse those blocks, but a restart before the next save
-  forgets them, and a mark that has faded by then is lost.
+  whose save failed, even a mark that a carry-over read. The chip's records all refuse those blocks,
+  but a restart before the next save forgets them, and a mark that has faded by then is lost.
 - **Losing both copies** loses the table, and a start is refused as having none. Setting up again
   finds only the marks that still read, so it takes retired and faded blocks for good.
 - **An old copy can still pass for the table,** and the start can't tell you that later entries are
@@ -188,6 +195,21 @@ The source is as it was, so you can repeat the call.
 If a carry-over reads a mark on an unlisted source, it lists the source as a factory mark, even if
 the call then fails for another reason. If that can't be saved, the call fails with a `StoreFault`,
 and that record still refuses the block. Repeating the call saves the mark, even if it has faded.
+
+## Limits
+- **An entry that wasn't saved is forgotten at a restart,** and its block can then be erased, unless
+  it still shows a mark. That follows a `StoreFault` from a retire, a write that the chip failed or
+  a carry-over that read a mark, if the call isn't repeated. With a store, other records don't know
+  of the entry either.
+- **One wrong serial from `identify` drops the mark that was just read.** The call fails with a
+  `ChipFault` that names no block. If the mark then fades, the block can be erased.
+- **A chip that's swapped just after `identify` is written,** even in a factory-bad block.
+- **A block whose spare area always has the wrong size costs the whole chip.** Every scan or start
+  fails with a `ChipFault` that names no block, so it can't be listed, even if it's factory-bad.
+- **One unreadable page strands the pages after it,** since a carry-over can't skip it. Each repeat
+  of `program_or_move` then drops a good block from `free_blocks`.
+- **A chip that fails every write for a moment,** as on a low supply, has each of those blocks
+  retired for good. One call of `program_or_move` can cost every free block that way.
 
 ## Calls
 | Call | What it does |
@@ -356,5 +378,5 @@ With the table on the chip, all that spans several calls is only tested: that an
 outlast a restart, a power cut or a lost copy, that a cut doesn't stop the next start, and that two
 records see each other's entries. So are the bytes of a copy, that a `Ram` keeps what it's given,
 when a call saves, that a save ends, and that no page is programmed twice. The tests cut a retire, a
-restore and a set-up at every write, and run generated lives of cuts, lost copies and failing
-blocks.
+restore and a set-up at every write, and run generated lives of cuts, lost copies, failing blocks
+and bad reads.

@@ -1,4 +1,6 @@
 # Reviews
+Bugs 1 to 4 below have since been fixed. So have two points for the owner: a start that can't read
+two table blocks, and a mark on a carry-over's source. README.md gives the rest as limits.
 
 ## 2027-01-07, at bef9aba
 Two bugs, both with the table on the chip. I found none with a store, or in `carry_over`.
