@@ -106,6 +106,8 @@ fn take_step(edit records: List<ScanRecord>, edit failures: List<UnlistedBlock>,
 }
 
 fn carry_over(edit record: ScanRecord, source: Size, destination: Size, pages: Size) {
+  claim before Chip.erase(target) { is_clear_to_write(target.block) }
+  claim before Chip.program(target, _, _, _) { is_clear_to_write(target.block) }
   claim every chip: ChipInfo {
     every block: Size {
       not has_shown_mark(chip, block)
