@@ -34,6 +34,21 @@ test "marks and a retired block outlast a restart with no store" with Chip = new
   expect [3, 6, 15].all(block => Chip.read_data(block, 0) == List.filled(64, u8(0xff)))
 }
 
+test "a start and a retire make no more reads and writes than they need" {
+  var record = start(set_up: true)
+  record.retire(6, :worn_out)
+  Memory.restart()
+
+  (data, spare, written) = (Chip.read_data.calls.size, Chip.read_spare.calls.size, writes())
+  record = start()
+  expect Chip.read_data.calls.size == data + 8 and Chip.read_spare.calls.size == spare + 15
+  expect writes() == written
+
+  record.retire(7, :worn_out)
+  expect Chip.read_data.calls.size == data + 8 + 12 and Chip.read_spare.calls.size == spare + 15
+  expect writes() == written + 4
+}
+
 test "only the last four blocks are reserved, good or bad" with Chip = new_chip([15]) {
   var record = start(set_up: true)
   before = writes()

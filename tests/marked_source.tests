@@ -2,9 +2,10 @@
 
 import factory_marks {
   BadBlock, Chip, ChipFault, ChipInfo, GoodBlock, Memory, Progress, Store, StoreFault, WentBad,
-  scan,
+  scan, start,
 }
 import ./either_record { Record, either_record }
+import ./helpers { factory_bad }
 import ./on_chip_helpers { new_chip, retired }
 
 with factory_marks
@@ -17,6 +18,12 @@ fn record_with_data() -> Record {
   var record = either_record()
   record.program(4, 0, "ab")
   record
+}
+
+fn is_blank(block: Size) -> Bool {
+  [0, 1, 2, 3].all(page => {
+    (Chip.read_data(block, page) + Chip.read_spare(block, page)).all(byte => byte == 0xff)
+  })
 }
 
 test "the source is listed, and isn't erased even once its mark has faded" {
@@ -55,14 +62,30 @@ test "a source that was retired keeps its cause, whichever record retired it" {
 
 test "the record refuses a source whose mark the store couldn't save" {
   var record = scan()
+  record.program(4, 0, "ab")
   Chip.set_marker(4, 0)
   Store.is_writable = false
   expect record.carry_over(4, 5, 1) fails StoreFault { .. }
+  expect is_blank(5) and record.bad_blocks() == [marked_4]
   expect record.erase(4) fails StoreFault { .. }
 
   Store.is_writable = true
   expect record.erase(4) fails :bad_block(marked_4)
   expect Chip.erased == [5]
+}
+
+test "the pages are carried over before the chip's own table fails to save the mark"
+    with Chip = new_chip([14, 15]) {
+  var record = start(set_up: true)
+  record.program(4, 0, "ab")
+  Chip.set_marker(4, 0)
+  Chip.failing_erases.add(12)
+  expect record.carry_over(4, 5, 1) fails StoreFault {
+    reason: "fewer than two table blocks are good",
+  }
+
+  expect Chip.read_data(5, 0).starts_with("ab")
+  expect record.bad_blocks() == [marked_4, retired(12, :erase_failed)] + factory_bad([14, 15])
 }
 
 test "repeating the call saves a mark that it couldn't, though that has faded" {
@@ -99,19 +122,39 @@ test "the pages of a retired source are rescued while its entry can't be saved"
   expect Chip.read_data(5, 0).starts_with("ab")
 }
 
-test "a marker isn't believed from another chip, or in a spare area of the wrong size" {
+test "a marker isn't believed in a spare area of the wrong size" {
   var record = record_with_data()
-  if each(false, true) {
-    Chip.read_spare.answer_next(List.filled(each(0, 7, 9), u8(0)))
-  } else {
-    // The chip is identified twice before the erase, and once after the read of the data.
-    Chip.read_spare.answer_next(List.filled(8, u8(0)))
-    for _ in 0..3 { Chip.identify.answer_next(Chip.info) }
-    Chip.identify.answer_next(ChipInfo { ..Chip.info, serial: "b" })
-  }
-
-  expect record.carry_over(4, 5, 1) fails ChipFault { .. }
+  size = each(0, 7, 9)
+  Chip.read_spare.answer_next(List.filled(size, u8(0)))
+  expect record.carry_over(4, 5, 1) fails ChipFault(fault)
+    and fault.reason == "an area of a page had {size} bytes, not 8"
   expect record.bad_blocks() == [] and record.table_after_restart() == []
+}
+
+// The chip is identified twice before the erase, and once after the read of the data.
+fn answer_until_the_marker_is_read() {
+  for _ in 0..3 { Chip.identify.answer_next(Chip.info) }
+}
+
+test "a mark isn't believed if another chip answers just after it's read" {
+  var record = record_with_data()
+  Chip.read_spare.answer_next(List.filled(8, u8(0)))
+  answer_until_the_marker_is_read()
+  Chip.identify.answer_next(ChipInfo { ..Chip.info, serial: "b" })
+  expect record.carry_over(4, 5, 1) fails ChipFault { reason: "another chip answered" }
+  expect record.bad_blocks() == [] and record.table_after_restart() == []
+}
+
+test "a mark counts if the chip doesn't answer just after it's read" {
+  var record = record_with_data()
+  Chip.set_marker(4, 0)
+  answer_until_the_marker_is_read()
+  Chip.identify.answer_next(ChipFault { reason: "no answer" })
+  expect record.carry_over(4, 5, 1) fails ChipFault { reason: "no answer" }
+  expect is_blank(5)
+
+  Chip.set_marker(4, 0xff)
+  expect record.table_after_restart() == [marked_4]
 }
 
 test "with no pages, no marker is read" {

@@ -51,8 +51,9 @@ test "there's no record if a marker can't be read" {
 }
 
 test "there's no record if a spare area has the wrong size" {
-  Chip.read_spare.answer_next(List.filled(each(0, 7, 9), u8(0xff)))
-  expect scan() fails ChipFault { .. }
+  size = each(0, 7, 9)
+  Chip.read_spare.answer_next(List.filled(size, u8(0xff)))
+  expect scan() fails ChipFault(fault) and fault.reason == "a spare area had {size} bytes, not 8"
 }
 
 test "every order gives the same table, unless it leaves a block out"

@@ -30,8 +30,8 @@ Socket is Chip {
 
 test "one chip's markers don't go into another's record" {
   first = FakeChip.new("a", [9])
-  with Chip = Socket { first, second: FakeChip.new("b", [7]), commands_to_first: 5 } {
-    expect scan() fails ChipFault { .. }
+  with Chip = Socket { first, second: FakeChip.new("b", [7]), commands_to_first: each(2, 5) } {
+    expect scan() fails ChipFault { reason: "another chip answered during the scan" }
   }
 
   with Chip = take first { expect scan().bad_blocks() == factory_bad([9]) }

@@ -48,6 +48,19 @@ test "firmware gets past two unreadable table blocks by listing one" {
   expect start().bad_blocks() == [worn_6, retired(14, :read_failed)]
 }
 
+test "a table block whose data keeps the wrong size counts as unreadable" {
+  var record = start(set_up: true)
+  record.retire(6, :worn_out)
+  Memory.restart()
+
+  before = writes()
+  unlisted = with Chip = driver_with([:sound, :sound, :wrong_size, :wrong_size]) { failed_start() }
+  expect "{unlisted}"
+    == "block 14 of chip a couldn't be read, and may have a newer table: "
+      + "a data area had 63 bytes, not 64"
+  expect writes() == before
+}
+
 test "one unreadable table block doesn't stop a start" {
   var record = start(set_up: true)
   record.retire(6, :worn_out)
@@ -67,6 +80,21 @@ test "a table block that's listed or marked doesn't count, wherever the scan sto
   Chip.unreadable_data = Set.of([14, 15])
   expect failed_start().problem is :unreadable(_)
   expect start_up(false).bad_blocks().map(entry => entry.block) == [dead, 15]
+}
+
+test "a mark on an unreadable table block is held, though the scan stopped short of it" {
+  _ = start(set_up: true)
+  Memory.restart()
+
+  Chip.set_marker(15, 0)
+  Chip.unreadable.add(5)
+  Chip.unreadable_data = Set.of([14, 15])
+  unlisted = failed_start()
+  expect unlisted.block == 5 and unlisted.problem is :unreadable(_)
+
+  Chip.set_marker(15, 0xff)
+  Chip.unreadable.clear()
+  expect start().bad_blocks() == factory_bad([15])
 }
 
 test "the table block is named before a dead marker, and the marks that were read are held" {
