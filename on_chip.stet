@@ -57,31 +57,6 @@ pub fn start(set_up: Bool = false) -> ChipRecord
   ChipRecord { scanned }
 }
 
-// Every block has been listed or read clean, and the chip has a table or is being set up.
-spec fn start_may_write(block: Size, set_up: Bool) -> Bool {
-  has_table = any load_table returned found { found.any(one => one.is_whole()) }
-  (has_table or set_up) and any read_marks returned scanned {
-    scanned.may_hold_a_copy(block) and not may_have_missed_the_table(scanned)
-  }
-}
-
-// Two table blocks that the scan didn't list gave no data.
-spec fn may_have_missed_the_table(scanned: ScanRecord) -> Bool {
-  any load_table returned found {
-    any one in found {
-      any other in found {
-        one.block != other.block and is_unseen(one, scanned) and is_unseen(other, scanned)
-      }
-    }
-  }
-}
-
-spec fn is_unseen(one: TableBlock, scanned: ScanRecord) -> Bool {
-  one.content is :unreadable(_) | :misread(_) and scanned.cause(one.block) is none
-}
-
-spec fn wrote_nothing() -> Bool { Chip.erase never called and Chip.program never called }
-
 // Two good blocks that couldn't be read may be both the copies of a newer table than is in sight.
 fn check_for_newer_table(chip: ChipInfo, good: [TableBlock]) {
   proved require are_reserved(chip, good)
@@ -132,15 +107,6 @@ fn check_for_unread_table(scanned: ScanRecord, found: [TableBlock]) {
       :whole(_) | :no_copy => {}
     }
   }
-}
-
-// Lists the block that a failed start named. It's held in memory until the next start saves it, and
-// a block that's already listed keeps its first cause.
-pub fn UnlistedBlock.list_in_memory(self) fails Refusal | ChipFault | StoreFault
-    uses Chip.identify, Memory {
-  claim never uses Chip except [Chip.identify]
-
-  with Store = MemoryStore { chip: @chip, standing: :found_by_start } { @list() }
 }
 
 // The chip that was started.
@@ -254,17 +220,6 @@ pub fn ChipRecord.retire(edit self, block: Size, reason: Reason)
 
   with Store = @store() { @scanned.retire(block, reason) }
   if Memory.get(@chip(), block)?.standing != :in_both_copies { @save() }
-}
-
-// It's the good block that the firmware named, or it's a table block that's written to save.
-spec fn ChipRecord.may_write(self, written: Size, named: Size) -> Bool {
-  chip = @chip()
-  is_firmwares = written == named
-    and @scanned.is_on_this_chip(named)
-    and not is_reserved(chip, named)
-    and @cause(named) is none
-    and last Memory.get(chip, named) returned none
-  is_firmwares or (written != named and @scanned.may_hold_a_copy(written))
 }
 
 fn ChipRecord.store(self) -> MemoryStore { MemoryStore { chip: @chip(), standing: :added_later } }

@@ -10,14 +10,6 @@ fn table_blocks_of(chip: ChipInfo) -> List<Size> {
   List.filled_by(table_block_count, at => chip.geometry.blocks - table_block_count + at)
 }
 
-spec fn is_reserved(chip: ChipInfo, block: Size) -> Bool {
-  chip.geometry.blocks - 4 <= block < chip.geometry.blocks
-}
-
-spec fn are_reserved(chip: ChipInfo, blocks: [TableBlock]) -> Bool {
-  every one in blocks { is_reserved(chip, one.block) }
-}
-
 // Reads each table block, and adds what the whole copies list to the memory.
 fn load_table(chip: ChipInfo) -> List<TableBlock> {
   proved require chip.geometry.blocks >= table_block_count
@@ -141,22 +133,6 @@ fn ScanRecord.write_copies(edit self, take found: List<TableBlock>) {
       target.note_read_back(read_copy(chip, block), entries)
     }
   }
-}
-
-// The record's chip has just identified itself, and this is one of its table blocks that neither
-// the record nor the memory lists.
-spec fn ScanRecord.may_hold_a_copy(self, block: Size) -> Bool {
-  chip = @chip()
-  @is_on_this_chip(block)
-    and is_reserved(chip, block)
-    and @cause(block) is none
-    and last Memory.entries(chip) returned known
-    and not known.has(block)
-}
-
-// It fits the page, and leaves the spare area alone, with the marker in it.
-spec fn is_page_of_a_copy(chip: ChipInfo, page: Size, data: [u8], spare: [u8]) -> Bool {
-  suits_page(chip.geometry, page, data, spare) and spare.is_empty()
 }
 
 // Gives the record and the memory each other's blocks, and returns the memory's, lowest first.

@@ -7,7 +7,7 @@ trap 'rm -r "$copy"' EXIT
 
 # Adds the given code to a copy of the package, and prints what the compiler said.
 check_with() {
-  cp ./*.stet "$copy"
+  cp -R ./*.stet specs "$copy"
   printf '\n%s\n' "$1" >> "$copy/factory_marks.stet"
   (cd "$copy" && stet check 2>&1)
 }

@@ -1,0 +1,183 @@
+// Reads a chip's markers into a record, and saves the marks.
+
+part of factory_marks
+
+// Reads every block's marker, and returns the chip's record once its marks are in the store. If the
+// chip was scanned before, the table also has all that was saved for it, and those aren't read.
+pub fn scan() -> ScanRecord fails UnlistedBlock | ChipFault | StoreFault
+    uses Chip.identify, Chip.read_spare, Store {
+  claim if succeeds { is_what_was_read(result) }
+  claim before Store.put(serial, block, cause) {
+    is_new_entry(serial, block) and is_mark_that_was_read(serial, block, cause)
+  }
+
+  claim each_mark_was_offered() or the_chip_changed()
+  claim before Chip.read_spare(block, page) { is_first_page(block, page) and may_be_good(block) }
+  claim before Chip.read_spare { reads_were_confirmed() and each_mark_was_offered() }
+  claim before Store.put { reads_were_confirmed() }
+  claim if succeeds { reads_were_confirmed() }
+  claim (fails UnlistedBlock(_) or fails ChipFault(_) or fails StoreFault(_)) == a_scan_went_wrong()
+  claim (fails UnlistedBlock(_)) == (a_block_is_to_blame() or Store.put failed _)
+  claim if fails UnlistedBlock(unlisted) { is_what_stopped_the_scan(unlisted) }
+  claim after Chip.read_spare failed _ { Chip.identify called }
+  claim every Store.put(_, block, _) failed _ {
+    fails UnlistedBlock(unlisted)
+      and unlisted.block == block
+      and unlisted.problem is :mark_not_saved(_)
+  }
+
+  claim never uses Chip except [Chip.identify, Chip.read_spare]
+
+  chip = Chip.identify()
+  read_marks(chip, List.filled_by(chip.geometry.blocks, block => block))
+}
+
+// Scans the blocks in the given order, which has to name them all. A block that's named twice is
+// read again unless it's listed by then, so it's listed if either read shows a mark.
+pub fn scan_in_order(order: [Size]) -> ScanRecord
+    fails Refusal | UnlistedBlock | ChipFault | StoreFault
+    uses Chip.identify, Chip.read_spare, Store {
+  claim if succeeds { is_what_was_read(result) }
+  claim before Store.put(serial, block, cause) {
+    is_new_entry(serial, block) and is_mark_that_was_read(serial, block, cause)
+  }
+
+  claim each_mark_was_offered() or the_chip_changed()
+  claim before Chip.read_spare(block, page) { is_first_page(block, page) and may_be_good(block) }
+  claim before Chip.read_spare { reads_were_confirmed() and each_mark_was_offered() }
+  claim before Store.put { reads_were_confirmed() }
+  claim if succeeds { reads_were_confirmed() }
+  claim (fails UnlistedBlock(_) or fails ChipFault(_) or fails StoreFault(_)) == a_scan_went_wrong()
+  claim (fails UnlistedBlock(_)) == (a_block_is_to_blame() or Store.put failed _)
+  claim if fails UnlistedBlock(unlisted) { is_what_stopped_the_scan(unlisted) }
+  claim after Chip.read_spare failed _ { Chip.identify called }
+  claim every Store.put(_, block, _) failed _ {
+    fails UnlistedBlock(unlisted)
+      and unlisted.block == block
+      and unlisted.problem is :mark_not_saved(_)
+  }
+
+  claim if fails Refusal(_) {
+    any Chip.identify returned chip { not covers(order, chip.geometry.blocks) }
+  }
+
+  claim never uses Chip except [Chip.identify, Chip.read_spare]
+
+  chip = Chip.identify()
+  check_order(order, chip.geometry.blocks)
+  read_marks(chip, order)
+}
+
+// A block that was left out would be taken for good, and lose its mark to the first erase.
+fn check_order(order: [Size], blocks: Size) {
+  claim succeeds == covers(order, blocks)
+
+  var is_named = List.filled(blocks, false)
+  for at, block in order {
+    invariant every each in 0..blocks { is_named[each] == order[..at].has(each) }
+
+    if block >= blocks { fail Refusal.no_such_block(block) }
+    is_named[block] = true
+  }
+
+  if is_named.find(false) is some(block) { fail Refusal.left_out_of_order(block) }
+}
+
+fn read_marks(chip: ChipInfo, order: [Size]) -> ScanRecord {
+  proved require covers(order, chip.geometry.blocks)
+
+  claim if succeeds { result.chip() == chip and lists_the_marks(result) }
+  claim before Store.put(serial, block, _) { is_new_entry(serial, block) }
+  claim another_chip_answered(chip) or not a_mark_was_dropped(chip)
+  claim fails
+    == (a_port_failed()
+      or a_read_failed_twice()
+      or a_spare_did_not_fit(chip.geometry)
+      or another_chip_answered(chip))
+
+  var bad = Table.new(chip.serial, chip.geometry.blocks)
+  for block in 0..chip.geometry.blocks {
+    // The table has what the store gave for each block so far, and the rest haven't been asked for.
+    invariant every each in 0..chip.geometry.blocks {
+      if each < block {
+        is_right_entry(chip, each, bad.cause(each))
+          and (bad.cause(each) is not none or is_new_entry(chip.serial, each))
+      } else {
+        bad.cause(each) is none and Store.get(chip.serial, each) never called
+      }
+    }
+
+    if Store.get(chip.serial, block) is some(cause) { bad.add(block, cause) }
+  }
+
+  // Each mark is saved as it's found, so a scan that's cut short doesn't lose it.
+  for at, block in order {
+    // The table is right for the markers that have been read so far.
+    invariant every each in 0..chip.geometry.blocks {
+      is_right_entry(chip, each, bad.cause(each))
+        and (bad.cause(each) is not none or is_new_entry(chip.serial, each))
+    }
+
+    invariant every each in order[..at] { was_checked(chip, each) }
+    invariant not a_mark_was_dropped(chip)
+    invariant after Chip.read_spare failed _ { Chip.read_spare returned _ }
+    invariant not a_spare_did_not_fit(chip.geometry) and not another_chip_answered(chip)
+
+    // A listed block stays listed whatever its marker says, and it may not be readable at all.
+    if bad.cause(block) is not none { continue }
+
+    if save_if_marked(chip, block) { bad.add(block, :factory_mark) }
+  }
+
+  ScanRecord { findings: Issued(Findings { chip, bad }) }
+}
+
+// Reads an unlisted block's marker, and returns whether it's a mark.
+fn save_if_marked(chip: ChipInfo, block: Size) -> Bool {
+  proved require block < chip.geometry.blocks
+
+  // A read fault may pass, so it takes two in a row to name the block.
+  shows_mark = is_marked(chip, block) catch UnlistedBlock(_) { is_marked(chip, block) }
+
+  // The marker may have come from another chip, or from an empty socket. A chip that just doesn't
+  // answer may still be this one, and it's safer to lose a good block than a mark.
+  connected = Chip.identify() catch fault {
+    if shows_mark { save_mark(chip, block) }
+    fail fault
+  }
+
+  if connected != chip {
+    fail ChipFault { reason: "another chip answered during the scan" }
+  }
+
+  if shows_mark { save_mark(chip, block) }
+  shows_mark
+}
+
+fn is_marked(chip: ChipInfo, block: Size) -> Bool {
+  proved require block < chip.geometry.blocks
+
+  geometry = chip.geometry
+  spare = Chip.read_spare(block, 0) catch fault {
+    // If the chip has gone or changed, the failed read says nothing about the block.
+    connected = Chip.identify() catch _ { fail fault }
+    if connected != chip { fail fault }
+    fail UnlistedBlock { chip, block, problem: :unreadable(fault) }
+  }
+
+  // In an answer of another size, there's no telling which byte is the marker.
+  if spare.size != geometry.spare_size {
+    fail ChipFault { reason: "a spare area had {spare.size} bytes, not {geometry.spare_size}" }
+  }
+
+  spare[geometry.marker_offset] != 0xff
+}
+
+// The mark may fade before the next scan, and then this failure is all that's left of it.
+fn save_mark(chip: ChipInfo, block: Size) {
+  proved require block < chip.geometry.blocks
+
+  Store.put(chip.serial, block, :factory_mark) catch fault {
+    fail UnlistedBlock { chip, block, problem: :mark_not_saved(fault) }
+  }
+}
