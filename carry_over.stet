@@ -52,7 +52,7 @@ pub fn ScanRecord.carry_over(edit self, source: Size, destination: Size, pages: 
   }
 
   claim if a_page_was_unreadable(geometry) { fails ChipFault(_) }
-  claim if a_port_failed() or Chip.erase failed _ or Chip.program failed _ {
+  claim if identify_or_store_failed() or Chip.erase failed _ or Chip.program failed _ {
     fails ChipFault(_) or fails StoreFault(_)
   }
 
@@ -165,12 +165,12 @@ fn ScanRecord.list_if_marked(edit self, source: Size, spare: [u8]) {
 
   // As in a scan, a chip that just doesn't answer may still be this one.
   connected = Chip.identify() catch fault {
-    @list(source, :factory_mark)
+    @add_unless_listed(source, :factory_mark)
     fail fault
   }
 
   if connected != @chip() { fail ChipFault { reason: "another chip answered" } }
-  @list(source, :factory_mark)
+  @add_unless_listed(source, :factory_mark)
 }
 
 // The chip is asked even after a blank area, which is how another chip or an empty socket may read.

@@ -32,8 +32,8 @@ pub type Problem =
   | mark_not_saved(StoreFault)
   | may_hide_table(ChipFault)  // To list this table block is to accept a table that may be old.
 
-// A scan stopped at this block, which `list` can add to the chip's table. Only a scan makes one, so
-// there's no listing any other block without a record.
+// A scan or a start stopped at this block, which `list` or `list_in_memory` can add to the chip's
+// table. Nothing else makes one, so there's no listing any other block without a record.
 pub type UnlistedBlock {
   pub readonly chip: ChipInfo,
   pub readonly block: Size,

@@ -6,7 +6,8 @@ sealed Issued
 
 type Findings { chip: ChipInfo, bad: Table }
 
-// Shows that a chip was scanned, and holds its table of bad blocks. Only a scan makes one.
+// Shows that a chip was scanned, and holds its table of bad blocks. Only a scan or a start makes
+// one, and a start keeps its own inside a ChipRecord.
 pub type ScanRecord { findings: Issued<Findings> }
   claim @table().serial == @chip().serial and @table().blocks() == @chip().geometry.blocks
   // However a call ends, the record is for the same chip, and no entry is lost or rewritten.
@@ -54,7 +55,8 @@ pub fn ScanRecord.erase(edit self, block: Size) fails Refusal | WentBad | ChipFa
   claim if fails Refusal(refusal) { @bears_out(refusal, block) }
   claim succeeds == (Chip.erase returned :done)
   claim Chip.erase.calls.size <= 1
-  claim (fails ChipFault(_) or fails StoreFault(_)) == (a_port_failed() or Chip.erase failed _)
+  claim (fails ChipFault(_) or fails StoreFault(_))
+    == (identify_or_store_failed() or Chip.erase failed _)
   claim if fails WentBad(_) { Chip.erase returned :failed and @is_saved(block) }
   claim if fails WentBad(bad) { bad.block == block and bad.reason == :erase_failed }
   claim Chip.erase returned :failed or @learned_only_from_store(block, old self)
@@ -97,7 +99,8 @@ pub fn ScanRecord.program(edit self, block: Size, page: Size, data: [u8], spare:
 
   claim succeeds == (Chip.program returned :done)
   claim Chip.program.calls.size <= 1
-  claim (fails ChipFault(_) or fails StoreFault(_)) == (a_port_failed() or Chip.program failed _)
+  claim (fails ChipFault(_) or fails StoreFault(_))
+    == (identify_or_store_failed() or Chip.program failed _)
   claim if fails WentBad(_) { Chip.program returned :failed and @is_saved(block) }
   claim if fails WentBad(bad) { bad.block == block and bad.reason == :program_failed }
   claim Chip.program returned :failed or @learned_only_from_store(block, old self)
@@ -135,7 +138,7 @@ pub fn ScanRecord.retire(edit self, block: Size, reason: Reason)
   claim if succeeds { (old self).is_on_this_chip(block) and @is_saved(block) }
   claim if fails Refusal(_) { (old self).is_elsewhere(block) }
   claim if fails Refusal(refusal) { @bears_out(refusal, block) }
-  claim (fails ChipFault(_) or fails StoreFault(_)) == a_port_failed()
+  claim (fails ChipFault(_) or fails StoreFault(_)) == identify_or_store_failed()
 
   // Once the chip has answered, the block is in the table, whatever the store does.
   claim before Store.get { (old self).is_on_this_chip(block) }
@@ -152,11 +155,11 @@ pub fn ScanRecord.retire(edit self, block: Size, reason: Reason)
   claim @differs_only_at(block, old self)
 
   @check_block(block)
-  @list(block, :retired(reason))
+  @add_unless_listed(block, :retired(reason))
 }
 
 // Puts a block in the table and the store. A cause that either has already comes first.
-fn ScanRecord.list(edit self, block: Size, cause: Cause) {
+fn ScanRecord.add_unless_listed(edit self, block: Size, cause: Cause) {
   proved require block < @chip().geometry.blocks
 
   @sync(block) catch fault {

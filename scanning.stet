@@ -90,7 +90,7 @@ fn read_marks(chip: ChipInfo, order: [Size]) -> ScanRecord {
   claim before Store.put(serial, block, _) { is_new_entry(serial, block) }
   claim another_chip_answered(chip) or not a_mark_was_dropped(chip)
   claim fails
-    == (a_port_failed()
+    == (identify_or_store_failed()
       or a_read_failed_twice()
       or a_spare_did_not_fit(chip.geometry)
       or another_chip_answered(chip))

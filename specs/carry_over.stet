@@ -93,7 +93,7 @@ spec fn is_marker(geometry: Geometry, page: Int, at: Int) -> Bool {
 
 // A port failed or misread, or the destination could no longer be written.
 spec fn ScanRecord.had_trouble_with(self, destination: Size) -> Bool {
-  a_port_failed()
+  identify_or_store_failed()
     or Chip.erase failed _
     or Chip.program failed _
     or a_page_was_unreadable(@chip().geometry)

@@ -15,8 +15,8 @@ spec fn a_spare_did_not_fit(geometry: Geometry) -> Bool {
   any Chip.read_spare returned spare { spare.size != geometry.spare_size }
 }
 
-// This leaves out the reads and the writes, which each call has its own claims about.
-spec fn a_port_failed() -> Bool {
+// Each call has its own claims about the reads and the writes that fail.
+spec fn identify_or_store_failed() -> Bool {
   Chip.identify failed _ or Store.get failed _ or Store.put failed _
 }
 

@@ -80,7 +80,7 @@ spec fn is_mark_that_was_read(serial: Str, block: Size, cause: Cause) -> Bool {
 }
 
 spec fn a_scan_went_wrong() -> Bool {
-  a_port_failed() or a_read_failed_twice() or a_spare_was_misread() or the_chip_changed()
+  identify_or_store_failed() or a_read_failed_twice() or a_spare_was_misread() or the_chip_changed()
 }
 
 // A read failed, the same block's failed again, and none has worked since the first.
