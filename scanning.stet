@@ -6,30 +6,17 @@ part of factory_marks
 // chip was scanned before, the table also has all that was saved for it, and those aren't read.
 pub fn scan() -> ScanRecord fails UnlistedBlock | ChipFault | StoreFault
     uses Chip.identify, Chip.read_spare, Store {
-  claim if succeeds { is_what_was_read(result) }
-  claim before Store.put(serial, block, cause) {
-    is_new_entry(serial, block) and is_mark_that_was_read(serial, block, cause)
-  }
+  // It adds nothing to `scan_chip` and hides nothing, so the claims there hold here too.
+  claim never uses Chip except [scan_chip]
+  claim never uses Store except [scan_chip]
+  claim scan_chip.calls.size == 1
+  claim if succeeds { is_what_was_read(result) and scan_chip returned _ }
+  claim if fails UnlistedBlock(unlisted) { scan_chip failed UnlistedBlock(unlisted) }
+  claim if fails ChipFault(fault) { scan_chip failed ChipFault(fault) }
+  claim if fails StoreFault(fault) { scan_chip failed StoreFault(fault) }
 
-  claim each_mark_was_offered() or the_chip_changed()
-  claim before Chip.read_spare(block, page) { is_first_page(block, page) and may_be_good(block) }
-  claim before Chip.read_spare { reads_were_confirmed() and each_mark_was_offered() }
-  claim before Store.put { reads_were_confirmed() }
-  claim if succeeds { reads_were_confirmed() }
-  claim (fails UnlistedBlock(_) or fails ChipFault(_) or fails StoreFault(_)) == a_scan_went_wrong()
-  claim (fails UnlistedBlock(_)) == (a_block_is_to_blame() or Store.put failed _)
-  claim if fails UnlistedBlock(unlisted) { is_what_stopped_the_scan(unlisted) }
-  claim after Chip.read_spare failed _ { Chip.identify called }
-  claim every Store.put(_, block, _) failed _ {
-    fails UnlistedBlock(unlisted)
-      and unlisted.block == block
-      and unlisted.problem is :mark_not_saved(_)
-  }
-
-  claim never uses Chip except [Chip.identify, Chip.read_spare]
-
-  chip = Chip.identify()
-  read_marks(chip, List.filled_by(chip.geometry.blocks, block => block))
+  // Only an order can be refused.
+  scan_chip(none) catch Refusal(_) { never }
 }
 
 // Scans the blocks in the given order, which has to name them all. A block that's named twice is
@@ -37,35 +24,57 @@ pub fn scan() -> ScanRecord fails UnlistedBlock | ChipFault | StoreFault
 pub fn scan_in_order(order: [Size]) -> ScanRecord
     fails Refusal | UnlistedBlock | ChipFault | StoreFault
     uses Chip.identify, Chip.read_spare, Store {
+  // It adds nothing to `scan_chip` and hides nothing, so the claims there hold here too.
+  claim never uses Chip except [scan_chip]
+  claim never uses Store except [scan_chip]
+  claim scan_chip.calls.size == 1
+  claim if succeeds { is_what_was_read(result) and scan_chip returned _ }
+  claim if fails failure { scan_chip failed failure }
+
+  claim if fails Refusal(_) {
+    any Chip.identify returned chip { not covers(order, chip.geometry.blocks) }
+  }
+
+  scan_chip(order)
+}
+
+// Scans in the given order, or from the lowest block up if there's none.
+fn scan_chip(order: [Size]?) -> ScanRecord {
+  // The table is what was read, and only the marks that were read are saved.
   claim if succeeds { is_what_was_read(result) }
   claim before Store.put(serial, block, cause) {
     is_new_entry(serial, block) and is_mark_that_was_read(serial, block, cause)
   }
 
-  claim each_mark_was_offered() or the_chip_changed()
+  // Only markers are read, and not those of the blocks that are saved.
+  claim never uses Chip except [Chip.identify, Chip.read_spare]
   claim before Chip.read_spare(block, page) { is_first_page(block, page) and may_be_good(block) }
+
+  // After each read the chip is asked who it is, and a mark is offered to the store.
   claim before Chip.read_spare { reads_were_confirmed() and each_mark_was_offered() }
   claim before Store.put { reads_were_confirmed() }
   claim if succeeds { reads_were_confirmed() }
+  claim after Chip.read_spare failed _ { Chip.identify called }
+  claim each_mark_was_offered() or the_chip_changed()
+
+  // It fails just if something went wrong, and names a block just if that's where the trouble was.
   claim (fails UnlistedBlock(_) or fails ChipFault(_) or fails StoreFault(_)) == a_scan_went_wrong()
   claim (fails UnlistedBlock(_)) == (a_block_is_to_blame() or Store.put failed _)
   claim if fails UnlistedBlock(unlisted) { is_what_stopped_the_scan(unlisted) }
-  claim after Chip.read_spare failed _ { Chip.identify called }
   claim every Store.put(_, block, _) failed _ {
     fails UnlistedBlock(unlisted)
       and unlisted.block == block
       and unlisted.problem is :mark_not_saved(_)
   }
 
-  claim if fails Refusal(_) {
-    any Chip.identify returned chip { not covers(order, chip.geometry.blocks) }
-  }
-
-  claim never uses Chip except [Chip.identify, Chip.read_spare]
-
   chip = Chip.identify()
-  check_order(order, chip.geometry.blocks)
-  read_marks(chip, order)
+  given = order else return read_marks(chip, lowest_first(chip))
+  check_order(given, chip.geometry.blocks)
+  read_marks(chip, given)
+}
+
+fn lowest_first(chip: ChipInfo) -> List<Size> {
+  List.filled_by(chip.geometry.blocks, block => block)
 }
 
 // A block that was left out would be taken for good, and lose its mark to the first erase.
