@@ -6,7 +6,7 @@ must not panic
 
 // This file has the ports, and the rules for the whole package. The calls are in these parts.
 part failures, scanning, listing, record, carry_over
-part memory, on_chip, saving
+part memory, starting, chip_record, saving
 
 // The claims' spec functions are kept apart from the code that they check.
 part specs/ports, specs/scanning, specs/record, specs/carry_over, specs/on_chip

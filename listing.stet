@@ -43,5 +43,5 @@ pub fn UnlistedBlock.list_in_memory(self) fails Refusal | ChipFault | StoreFault
     uses Chip.identify, Memory {
   claim never uses Chip except [Chip.identify]
 
-  with Store = MemoryStore { chip: @chip, standing: :found_by_start } { @list() }
+  with Store = store_for_start(@chip) { @list() }
 }

@@ -69,3 +69,7 @@ MemoryStore is Store {
     Memory.put(@chip, block, Entry { cause, standing: @standing })
   }
 }
+
+fn store_for_start(chip: ChipInfo) -> MemoryStore {
+  MemoryStore { chip, standing: :found_by_start }
+}

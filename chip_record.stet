@@ -1,4 +1,4 @@
-// The way to start for a board that has no lasting memory but the chip itself.
+// The record that a start returns, whose calls save the table on the chip.
 
 part of factory_marks
 
@@ -7,107 +7,6 @@ pub type ChipRecord { scanned: ScanRecord }
   claim @scanned.chip().geometry.blocks >= table_block_count
   // However a call ends, the record is for the same chip, and no entry is lost or rewritten.
   claim every method { @scanned.keeps_all_of((old self).scanned) }
-
-// Reads the chip's saved table and its markers, saves anything new, and returns the chip's record.
-// A chip with no table is refused, unless `set_up` allows its table blocks to be written over.
-pub fn start(set_up: Bool = false) -> ChipRecord
-    fails Refusal | UnlistedBlock | ChipFault | StoreFault uses Chip, Memory {
-  claim before Chip.erase(target) { start_may_write(target.block, set_up) }
-  claim before Chip.program(target, _, _, spare) {
-    start_may_write(target.block, set_up) and spare.is_empty()
-  }
-
-  claim if fails Refusal(_) or fails UnlistedBlock(_) or fails ChipFault(_) { wrote_nothing() }
-  claim if succeeds {
-    any read_marks returned scanned {
-      result.scanned.keeps_all_of(scanned) and not may_have_missed_the_table(scanned)
-    }
-  }
-
-  chip = Chip.identify()
-  if chip.geometry.blocks < table_block_count { fail Refusal.too_few_blocks }
-
-  found = load_table(chip)
-  has_table = found.any(one => one.is_whole())
-  order: List<Size> = List.filled_by(chip.geometry.blocks, block => block)
-  var scanned = with Store = MemoryStore { chip, standing: :found_by_start } {
-    read_marks(chip, order) catch UnlistedBlock(unlisted) {
-      // This comes first, or firmware that lists dead blocks would list its way to an old table.
-      if has_table {
-        check_for_newer_table(chip, unread_and_unmarked(chip, found))
-      }
-
-      fail unlisted
-    }
-  }
-
-  if has_table {
-    check_for_newer_table(chip, found.filter(one => scanned.cause(one.block) is none))
-  } else {
-    check_for_unread_table(scanned, found)
-    if not set_up { fail Refusal.no_table }
-  }
-
-  prove not may_have_missed_the_table(scanned)
-  has_news = Memory.entries(chip).any((_, entry) => entry.standing == :found_by_start)
-  scanned.save(found) catch fault {
-    if has_news or not has_table { fail fault }
-  }
-
-  ChipRecord { scanned }
-}
-
-// Two good blocks that couldn't be read may be both the copies of a newer table than is in sight.
-fn check_for_newer_table(chip: ChipInfo, good: [TableBlock]) {
-  proved require are_reserved(chip, good)
-
-  claim succeeds == every one in good {
-    every other in good {
-      one.block == other.block or not (one.is_unread() and other.is_unread())
-    }
-  }
-
-  for one in good {
-    :unreadable(fault) | :misread(fault) = one.content else continue
-    if good.any(other => other.block != one.block and other.is_unread()) {
-      fail UnlistedBlock { chip, block: one.block, problem: :may_hide_table(fault) }
-    }
-  }
-}
-
-// The unlisted table blocks that couldn't be read. A scan that stopped may not have reached their
-// markers, so those are read here, and one that can't be read counts as no mark.
-fn unread_and_unmarked(chip: ChipInfo, found: [TableBlock]) -> List<TableBlock> {
-  proved require are_reserved(chip, found)
-
-  var unread = List<TableBlock>()
-  for one in found {
-    if not one.is_unread() or Memory.get(chip, one.block) is not none { continue }
-    has_mark = save_if_marked(chip, one.block) catch UnlistedBlock(_) { false }
-    if not has_mark { unread.push(one) }
-  }
-
-  unread
-}
-
-// A good block that couldn't be read may hold the table, which setting up would replace.
-fn check_for_unread_table(scanned: ScanRecord, found: [TableBlock]) {
-  proved require are_reserved(scanned.chip(), found)
-
-  claim succeeds == every one in found { not is_unseen(one, scanned) }
-
-  for one in found {
-    if scanned.cause(one.block) is not none { continue }
-
-    match one.content {
-      :unreadable(fault) => {
-        fail UnlistedBlock { chip: scanned.chip(), block: one.block, problem: :unreadable(fault) }
-      }
-      :misread(fault) => fail fault
-      :whole(_) | :no_copy => {}
-    }
-  }
-}
 
 // The chip that was started.
 pub fn ChipRecord.chip(self) -> ChipInfo { @scanned.chip() }
