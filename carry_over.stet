@@ -141,10 +141,10 @@ fn ScanRecord.carry_page(edit self, source: Size, destination: Size, page: Size)
 
   chip = @chip()
   data = Chip.read_data(source, page)
-  check_read(chip, data, chip.geometry.data_size)
+  check_carried_area(chip, data, chip.geometry.data_size)
   var spare = Chip.read_spare(source, page)
   if page == 0 and @cause(source) is none { @list_if_marked(source, spare) }
-  check_read(chip, spare, chip.geometry.spare_size)
+  check_carried_area(chip, spare, chip.geometry.spare_size)
 
   // The source's mark would make the next scan take the destination for factory-bad.
   if page == 0 { spare[chip.geometry.marker_offset] = 0xff }
@@ -160,25 +160,11 @@ fn ScanRecord.carry_page(edit self, source: Size, destination: Size, page: Size)
 fn ScanRecord.list_if_marked(edit self, source: Size, spare: [u8]) {
   proved require source < @chip().geometry.blocks
 
-  geometry = @chip().geometry
-  if spare.size != geometry.spare_size or spare[geometry.marker_offset] == 0xff { return }
+  if not shows_mark(@chip().geometry, spare) { return }
 
-  // As in a scan, a chip that just doesn't answer may still be this one.
-  connected = Chip.identify() catch fault {
-    @add_unless_listed(source, :factory_mark)
-    fail fault
-  }
-
-  if connected != @chip() { fail ChipFault { reason: "another chip answered" } }
-  @add_unless_listed(source, :factory_mark)
-}
-
-// The chip is asked even after a blank area, which is how another chip or an empty socket may read.
-fn check_read(chip: ChipInfo, area: [u8], size: Size) {
-  confirm(chip)
-  if area.size != size {
-    fail ChipFault { reason: "an area of a page had {area.size} bytes, not {size}" }
-  }
+  answer = ask_who_answers(@chip())
+  if answer.lets_a_mark_count() { @add_unless_listed(source, :factory_mark) }
+  answer.confirm()
 }
 
 fn is_blank(area: [u8]) -> Bool { area.all(byte => byte == 0xff) }

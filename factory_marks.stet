@@ -5,7 +5,7 @@ pub module
 must not panic
 
 // This file has the ports, and the rules for the whole package. The calls are in these parts.
-part failures, scanning, listing, record, carry_over
+part failures, reading, scanning, listing, record, carry_over
 part memory, starting, chip_record, saving
 
 // The claims' spec functions are kept apart from the code that they check.

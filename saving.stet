@@ -55,33 +55,13 @@ type Reading = data(List<u8>) | unreadable(ChipFault) | misread(ChipFault)
 // Returns the last two readings of a page, which is read again while they give different bytes.
 // Four reads are enough for two in a row to agree, wherever a bad one comes.
 fn read_until_settled(chip: ChipInfo, block: Size, page: Size) -> (Reading, Reading) {
-  var earlier = read_once(chip, block, page), later = read_once(chip, block, page)
+  var earlier = read_page_of_copy(chip, block, page), later = read_page_of_copy(chip, block, page)
   for _ in 2..4 {
     if earlier is not :data(_) or later is not :data(_) or earlier == later { break }
-    earlier = replace(edit later, read_once(chip, block, page))
+    earlier = replace(edit later, read_page_of_copy(chip, block, page))
   }
 
   (earlier, later)
-}
-
-fn read_once(chip: ChipInfo, block: Size, page: Size) -> Reading {
-  data = Chip.read_data(block, page) catch fault {
-    // If the chip has gone or changed, the failed read says nothing about the block.
-    confirm(chip) catch _ { fail fault }
-    return :unreadable(fault)
-  }
-
-  confirm(chip)
-  size = chip.geometry.data_size
-  if data.size != size {
-    return :misread(ChipFault { reason: "a data area had {data.size} bytes, not {size}" })
-  }
-
-  :data(data)
-}
-
-fn confirm(chip: ChipInfo) {
-  if Chip.identify() != chip { fail ChipFault { reason: "another chip answered" } }
 }
 
 // Leaves two good table blocks with a whole copy of all that the record and the memory list, and
@@ -170,7 +150,7 @@ fn note_saved(chip: ChipInfo, entries: [BadBlock]) {
 fn ScanRecord.erase_table_block(edit self, block: Size) -> Bool {
   proved require block < @chip().geometry.blocks and @cause(block) is none
 
-  confirm(@chip())
+  ask_who_answers(@chip()).confirm()
   if Chip.erase(@table().good_block(block) catch _ { never }) is :done { return true }
 
   reveal @findings.bad.add(block, :retired(:erase_failed))
@@ -188,7 +168,7 @@ fn ScanRecord.program_table_block(edit self, block: Size, bytes: [u8]) -> Bool {
   size = @chip().geometry.data_size
   for page in 0..bytes.size.ceil_div(size) {
     data = bytes[page * size..].first_items(size)
-    confirm(@chip())
+    ask_who_answers(@chip()).confirm()
     if Chip.program(@table().good_block(block) catch _ { never }, page, data, []) is :failed {
       reveal @findings.bad.add(block, :retired(:program_failed))
       return false

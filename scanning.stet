@@ -146,40 +146,12 @@ fn save_if_marked(chip: ChipInfo, block: Size) -> Bool {
   proved require block < chip.geometry.blocks
 
   // A read fault may pass, so it takes two in a row to name the block.
-  shows_mark = is_marked(chip, block) catch UnlistedBlock(_) { is_marked(chip, block) }
+  is_marked = read_marker(chip, block) catch UnlistedBlock(_) { read_marker(chip, block) }
 
-  // The marker may have come from another chip, or from an empty socket. A chip that just doesn't
-  // answer may still be this one, and it's safer to lose a good block than a mark.
-  connected = Chip.identify() catch fault {
-    if shows_mark { save_mark(chip, block) }
-    fail fault
-  }
-
-  if connected != chip {
-    fail ChipFault { reason: "another chip answered during the scan" }
-  }
-
-  if shows_mark { save_mark(chip, block) }
-  shows_mark
-}
-
-fn is_marked(chip: ChipInfo, block: Size) -> Bool {
-  proved require block < chip.geometry.blocks
-
-  geometry = chip.geometry
-  spare = Chip.read_spare(block, 0) catch fault {
-    // If the chip has gone or changed, the failed read says nothing about the block.
-    connected = Chip.identify() catch _ { fail fault }
-    if connected != chip { fail fault }
-    fail UnlistedBlock { chip, block, problem: :unreadable(fault) }
-  }
-
-  // In an answer of another size, there's no telling which byte is the marker.
-  if spare.size != geometry.spare_size {
-    fail ChipFault { reason: "a spare area had {spare.size} bytes, not {geometry.spare_size}" }
-  }
-
-  spare[geometry.marker_offset] != 0xff
+  answer = ask_who_answers(chip)
+  if is_marked and answer.lets_a_mark_count() { save_mark(chip, block) }
+  answer.confirm("another chip answered during the scan")
+  is_marked
 }
 
 // The mark may fade before the next scan, and then this failure is all that's left of it.
