@@ -6,14 +6,14 @@ must not panic
 
 // This file has the ports, and the rules for the whole package. The calls are in these parts.
 part failures, reading, scanning, listing, record, carry_over
-part memory, starting, chip_record, saving
+part memory, starting, chip_record, loading, saving
 
 // The claims' spec functions are kept apart from the code that they check.
 part specs/ports, specs/scanning, specs/record, specs/carry_over, specs/on_chip
 
 import ./bad_blocks { Table }
 import ./copy_format
-import ./table_blocks { Content, TableBlock }
+import ./table_blocks { Content, TableBlock, Unread }
 
 // The claims on a function say nothing of the next one that's added. These hold for the whole
 // package, and leave no way to change a chip or the store but by the functions they name. They

@@ -3,8 +3,8 @@
 // empty socket may read. Each checks the size too. These are the differences, which are all meant:
 //
 //                     A scan's marker      A carry-over's page   A page of a copy
-//   The read fails    Blames the block     Fails the call        Blames the block
-//   The wrong size    Fails the call       Fails the call        Blames the block
+//   The read fails    Names the block      Fails the call        Counts as unread
+//   The wrong size    Fails the call       Fails the call        Counts as unread
 //   Checked first     The size             The chip              The chip
 //
 // Each also has its own words for a fault, which firmware may log or match.
@@ -31,15 +31,18 @@ fn check_carried_area(chip: ChipInfo, area: [u8], size: Size) {
   check_size("an area of a page", area, size)
 }
 
-fn read_page_of_copy(chip: ChipInfo, block: Size, page: Size) -> Reading {
+fn read_page_of_copy(chip: ChipInfo, block: Size, page: Size) -> List<u8> {
   data = Chip.read_data(block, page) catch fault {
     check_block_is_to_blame(chip, fault)
-    return :unreadable(fault)
+    fail Unread { fault, had_wrong_size: false }
   }
 
   ask_who_answers(chip).confirm()
-  check_size("a data area", data, chip.geometry.data_size) catch fault { return :misread(fault) }
-  :data(data)
+  check_size("a data area", data, chip.geometry.data_size) catch fault {
+    fail Unread { fault, had_wrong_size: true }
+  }
+
+  data
 }
 
 type Answer = same_chip | another_chip | no_answer(ChipFault)

@@ -1,68 +1,6 @@
-// Reads and writes the copies of the table, in the chip's last four blocks.
+// Writes the copies of the table to the chip's last four blocks.
 
 part of factory_marks
-
-const table_block_count = 4
-
-fn table_blocks_of(chip: ChipInfo) -> List<Size> {
-  proved require chip.geometry.blocks >= table_block_count
-
-  List.filled_by(table_block_count, at => chip.geometry.blocks - table_block_count + at)
-}
-
-// Reads each table block, and adds what the whole copies list to the memory.
-fn load_table(chip: ChipInfo) -> List<TableBlock> {
-  proved require chip.geometry.blocks >= table_block_count
-
-  claim if succeeds { are_reserved(chip, result) }
-
-  blocks = table_blocks_of(chip).map(block => TableBlock { block, content: read_copy(chip, block) })
-  for entries in table_blocks.copies_by_trust(blocks) {
-    for entry in entries {
-      if Memory.get(chip, entry.block) is some(known) and known.is_on_chip() { continue }
-      Memory.put(chip, entry.block, Entry { cause: entry.cause, standing: :in_a_copy })
-    }
-  }
-
-  blocks
-}
-
-// What's erased depends on this, so no single read is believed.
-fn read_copy(chip: ChipInfo, block: Size) -> Content {
-  // These only differ if the reads of a page never agree, and then the checksum chooses.
-  var versions = [List<u8>(), List<u8>()]
-  for page in 0..chip.geometry.pages_per_block {
-    areas = match read_until_settled(chip, block, page) {
-      (:data(earlier), :data(later)) => [earlier, later]
-      (:data(area), _) | (_, :data(area)) => [area, area]
-      (:unreadable(fault), _) => return :unreadable(fault)
-      (:misread(fault), _) => return :misread(fault)
-    }
-
-    for at, area in areas {
-      versions[at].extend(area)
-      if copy_format.decode(chip, versions[at]) is some(entries) { return :whole(entries) }
-    }
-
-    if not versions.any(bytes => copy_format.needs_more(bytes)) { break }
-  }
-
-  :no_copy
-}
-
-type Reading = data(List<u8>) | unreadable(ChipFault) | misread(ChipFault)
-
-// Returns the last two readings of a page, which is read again while they give different bytes.
-// Four reads are enough for two in a row to agree, wherever a bad one comes.
-fn read_until_settled(chip: ChipInfo, block: Size, page: Size) -> (Reading, Reading) {
-  var earlier = read_page_of_copy(chip, block, page), later = read_page_of_copy(chip, block, page)
-  for _ in 2..4 {
-    if earlier is not :data(_) or later is not :data(_) or earlier == later { break }
-    earlier = replace(edit later, read_page_of_copy(chip, block, page))
-  }
-
-  (earlier, later)
-}
 
 // Leaves two good table blocks with a whole copy of all that the record and the memory list, and
 // writes nothing if they have that already. `found` is what `load_table` has just given.
@@ -105,6 +43,8 @@ fn ScanRecord.write_copies(edit self, take found: List<TableBlock>) {
     }
 
     if not @erase_table_block(block) { continue }
+
+    // The step names one of these blocks.
     edit target = blocks.first_where(one => one.block == block) else never
     target.note_erased()
 
@@ -146,12 +86,19 @@ fn note_saved(chip: ChipInfo, entries: [BadBlock]) {
   }
 }
 
+// A save only chooses blocks that the record doesn't list, so there's no refusal to pass on.
+fn ScanRecord.good_table_block(self, block: Size) -> GoodBlock {
+  proved require block < @chip().geometry.blocks and @cause(block) is none
+
+  @table().good_block(block) catch _ { never }
+}
+
 // These two return false, and retire the block, if the chip reports that it failed.
 fn ScanRecord.erase_table_block(edit self, block: Size) -> Bool {
   proved require block < @chip().geometry.blocks and @cause(block) is none
 
   ask_who_answers(@chip()).confirm()
-  if Chip.erase(@table().good_block(block) catch _ { never }) is :done { return true }
+  if Chip.erase(@good_table_block(block)) is :done { return true }
 
   reveal @findings.bad.add(block, :retired(:erase_failed))
   false
@@ -169,7 +116,7 @@ fn ScanRecord.program_table_block(edit self, block: Size, bytes: [u8]) -> Bool {
   for page in 0..bytes.size.ceil_div(size) {
     data = bytes[page * size..].first_items(size)
     ask_who_answers(@chip()).confirm()
-    if Chip.program(@table().good_block(block) catch _ { never }, page, data, []) is :failed {
+    if Chip.program(@good_table_block(block), page, data, []) is :failed {
       reveal @findings.bad.add(block, :retired(:program_failed))
       return false
     }

@@ -102,9 +102,9 @@ fn check_before_trusting_a_copy(chip: ChipInfo, good: [TableBlock]) {
   }
 
   for one in good {
-    :unreadable(fault) | :misread(fault) = one.content else continue
+    :unread(why) = one.content else continue
     if good.any(other => other.block != one.block and other.is_unread()) {
-      fail UnlistedBlock { chip, block: one.block, problem: :may_hide_table(fault) }
+      fail UnlistedBlock { chip, block: one.block, problem: :may_hide_table(why.fault) }
     }
   }
 }
@@ -117,14 +117,11 @@ fn check_before_assuming_no_table(scanned: ScanRecord, found: [TableBlock]) {
   claim succeeds == every one in found { not is_unseen(one, scanned) }
 
   for one in found {
+    :unread(why) = one.content else continue
     if scanned.cause(one.block) is not none { continue }
 
-    match one.content {
-      :unreadable(fault) => {
-        fail UnlistedBlock { chip: scanned.chip(), block: one.block, problem: :unreadable(fault) }
-      }
-      :misread(fault) => fail fault
-      :whole(_) | :no_copy => {}
-    }
+    // The wrong size is the driver's doing, so firmware isn't invited to list the block for it.
+    if why.had_wrong_size { fail why.fault }
+    fail UnlistedBlock { chip: scanned.chip(), block: one.block, problem: :unreadable(why.fault) }
   }
 }

@@ -3,9 +3,11 @@
 import ./bad_blocks { BadBlock }
 import ./factory_marks { ChipFault }
 
-// What was found in a table block. A copy that's torn, damaged or another chip's is `no_copy`, and
-// `misread` means that the driver gave a page of the wrong size.
-pub type Content = whole(List<BadBlock>) | no_copy | unreadable(ChipFault) | misread(ChipFault)
+// What was found in a table block. A copy that's torn, damaged or another chip's is `no_copy`.
+pub type Content = whole(List<BadBlock>) | no_copy | unread(Unread)
+
+// Why a page gave no data. Either its read failed, or the driver gave the wrong number of bytes.
+pub data Unread { fault: ChipFault, had_wrong_size: Bool }
 
 pub data TableBlock {
   block: Size,
@@ -107,7 +109,7 @@ pub fn TableBlock.note_read_back(edit self, take content: Content, written: [Bad
 
 pub fn TableBlock.is_whole(self) -> Bool { @content is :whole(_) }
 
-pub fn TableBlock.is_unread(self) -> Bool { @content is :unreadable(_) | :misread(_) }
+pub fn TableBlock.is_unread(self) -> Bool { @content is :unread(_) }
 
 fn TableBlock.holds(self, entries: [BadBlock]) -> Bool {
   @content is :whole(held) and held == entries

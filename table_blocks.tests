@@ -1,6 +1,7 @@
 import ./bad_blocks { Reason }
 
-const unreadable: Content = :unreadable(ChipFault { reason: "too many bit errors" })
+const unreadable: Content =
+  :unread(Unread { fault: ChipFault { reason: "too many bit errors" }, had_wrong_size: false })
 
 fn retired(blocks: [Size], reason: Reason = :worn_out) -> List<BadBlock> {
   blocks.map(block => BadBlock { block, cause: :retired(reason) })

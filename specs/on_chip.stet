@@ -46,7 +46,7 @@ spec fn may_have_missed_the_table(scanned: ScanRecord) -> Bool {
 }
 
 spec fn is_unseen(one: TableBlock, scanned: ScanRecord) -> Bool {
-  one.content is :unreadable(_) | :misread(_) and scanned.cause(one.block) is none
+  one.content is :unread(_) and scanned.cause(one.block) is none
 }
 
 // It's the good block that the firmware named, or it's a table block that's written to save.
