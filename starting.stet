@@ -31,7 +31,7 @@ pub fn start(set_up: Bool = false) -> ChipRecord
   // to an old table.
   if has_table {
     if outcome is :stopped(_) { hold_marks_of_unread_table_blocks(chip, found) }
-    check_before_trusting_a_copy(chip, found.filter(one => is_unlisted(chip, one.block, outcome)))
+    check_before_trusting_a_copy(chip, without_listed_blocks(chip, found, outcome))
   }
 
   var scanned = match take outcome {
@@ -69,10 +69,14 @@ fn scan_into_memory(chip: ChipInfo) -> ScanOutcome {
 }
 
 // A scan that stopped gave no record, but all that it listed is in the memory.
-fn is_unlisted(chip: ChipInfo, block: Size, outcome: ScanOutcome) -> Bool {
+fn without_listed_blocks(
+  chip: ChipInfo,
+  found: [TableBlock],
+  outcome: ScanOutcome,
+) -> List<TableBlock> {
   match outcome {
-    :finished(scanned) => scanned.cause(block) is none
-    :stopped(_) => Memory.get(chip, block) is none
+    :finished(scanned) => found.filter(one => scanned.cause(one.block) is none)
+    :stopped(_) => found.filter(one => Memory.get(chip, one.block) is none)
   }
 }
 
