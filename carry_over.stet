@@ -11,78 +11,67 @@ pub fn ScanRecord.carry_over(edit self, source: Size, destination: Size, pages: 
   spec is_valid =
     source < geometry.blocks and source != destination and pages <= geometry.pages_per_block
 
-  claim before Chip.erase(target) { target.block != source }
-  claim before Chip.program(target, _, _, _) { target.block != source }
+  // It reads only the source's pages that were asked for.
   claim before Chip.read_data(block, page) { block == source and page < pages and is_valid }
   claim before Chip.read_spare(block, page) { block == source and page < pages and is_valid }
-  claim before Chip.program {
-    read_only_spares_of(source) and (old self).is_unsaved(destination)
-  }
 
-  claim read_only_spares_of(source)
-  claim Chip.read_spare never called or any Chip.identify returned chip { chip == @chip() }
-
-  // The destination is erased once, and then gets some of the source's pages, lowest first.
+  // The destination is erased once, and then gets the pages, lowest first. It's never the source.
   claim before Chip.erase(target) {
     target.block == destination
-      and (old self).may_write(destination)
       and is_valid
+      and (old self).may_write(destination)
       and wrote_nothing()
   }
 
   claim before Chip.program(target, page, data, spare) {
     target.block == destination
+      and is_valid
       and (old self).may_write(destination)
-      and last Chip.erase returned :done
-      and Chip.program never failed
+      and (old self).is_unsaved(destination)
       and page < pages
-      and suits_page(geometry, page, data, spare)
-      and is_page_that_was_read(geometry, source, page, data, spare)
-      and every Chip.program(_, earlier, _, _) returned outcome {
-        earlier < page and outcome == :done
-      }
+      and is_next_page_to_carry(geometry, source, page, data, spare)
   }
 
   claim if succeeds {
     Chip.erase returned :done and every page in 0..pages { was_carried(geometry, source, page) }
   }
 
-  claim if fails Refusal(_) {
-    wrote_nothing() and ((old self).must_not_write(destination) or not is_valid)
-  }
-
+  // It hides no fault, and fails only for a reason. A call that's refused has written nothing.
   claim if a_page_was_unreadable(geometry) { fails ChipFault(_) }
   claim if identify_or_store_failed() or Chip.erase failed _ or Chip.program failed _ {
     fails ChipFault(_) or fails StoreFault(_)
   }
 
   claim if fails ChipFault(_) or fails StoreFault(_) { (old self).had_trouble_with(destination) }
-
-  claim if fails WentBad(bad) {
-    a_write_failed()
-      and bad.block == destination
-      and @cause(destination) == :retired(bad.reason)
-      and @is_saved(destination)
+  claim if fails Refusal(_) {
+    wrote_nothing() and ((old self).must_not_write(destination) or not is_valid)
   }
 
+  // The destination is retired just if the chip fails a write.
   claim if Chip.erase returned :failed { fails and @cause(destination) == :retired(:erase_failed) }
   claim if Chip.program returned :failed {
     fails and @cause(destination) == :retired(:program_failed)
   }
 
   claim a_write_failed() or @learned_only_from_store(destination, old self)
-  claim @differs_only_at_either(source, destination, old self)
-  claim before Store.put(serial, saved, cause) {
-    is_destination = saved == destination
-      and (old self).may_save(serial, destination)
-      and (a_write_failed() or cause == (old self).cause(destination))
-    is_destination or (saved == source and (old self).may_save_mark(serial, source, cause))
-  }
+  claim if fails WentBad(bad) { @bears_out_went_bad(bad, destination) }
 
   // The source is listed just if it shows a mark, and a mark that isn't saved fails the call.
   claim @judged_by_marker(source, old self)
   claim @kept_mark_of(source, old self) or fails StoreFault(_)
   claim if succeeds and pages > 0 and @cause(source) == :factory_mark { @is_saved(source) }
+
+  // No other block is listed or saved.
+  claim @differs_only_at_either(source, destination, old self)
+  claim before Store.put(serial, saved, cause) {
+    (saved == destination and (old self).may_save_destination(serial, destination, cause))
+      or (saved == source and (old self).may_save_mark(serial, source, cause))
+  }
+
+  // proved.stet speaks of any marker that's read, on any chip. This tells it that a carry-over
+  // reads only the source's, and only once the record's own chip has answered.
+  claim read_only_spares_of(source)
+  claim Chip.read_spare never called or any Chip.identify returned chip { chip == @chip() }
 
   @check_block(source)
   if source == destination { fail Refusal.same_block(source) }
@@ -94,18 +83,8 @@ pub fn ScanRecord.carry_over(edit self, source: Size, destination: Size, pages: 
   if pages > 0 and @cause(source) == :factory_mark { @sync(source) }
 
   for page in 0..pages {
-    invariant @keeps_all_of(old self) and @cause(destination) is none
-    invariant every done in 0..page { was_carried(geometry, source, done) }
-    invariant every Chip.program(_, done, _, _) returned outcome {
-      done < page and outcome == :done
-    }
-
-    invariant not a_page_was_unreadable(geometry) and not another_chip_answered(@chip())
-    invariant every Store.put(_, saved, _) returned _ { saved == source }
-    invariant Store.put never failed and @is_unsaved(destination)
-    invariant @cause(source) is not none or Store.put never called
-    invariant @differs_only_at_either(source, destination, old self)
-    invariant read_only_spares_of(source)
+    invariant has_carried_the_pages_before(@chip(), source, page)
+    invariant @has_listed_at_most_the_source(source, destination, old self)
     invariant @judged_by_marker(source, old self) and @kept_mark_of(source, old self)
     invariant pages == 0 or @cause(source) != :factory_mark or @is_saved(source)
 
@@ -119,6 +98,7 @@ fn ScanRecord.carry_page(edit self, source: Size, destination: Size, page: Size)
   proved require source < @chip().geometry.blocks and destination < @chip().geometry.blocks
   proved require source != destination and page < @chip().geometry.pages_per_block
 
+  // These are one page's share of `carry_over`'s claims, which are proved from them.
   claim before Chip.program(_, sent_page, data, spare) {
     sent_page == page and is_page_that_was_read(geometry, source, page, data, spare)
   }

@@ -32,7 +32,7 @@ pub fn ChipRecord.erase(edit self, block: Size) fails Refusal | WentBad | ChipFa
   @check_not_reserved(block)
   with Store = @store() {
     @scanned.erase(block) catch failure {
-      if failure is WentBad(_) | Refusal(:bad_block(_)) { @save_if_held(block) }
+      @save_if_found_bad(block, () => fail failure)
       fail failure
     }
   }
@@ -50,7 +50,7 @@ pub fn ChipRecord.program(edit self, block: Size, page: Size, data: [u8], spare:
   @check_not_reserved(block)
   with Store = @store() {
     @scanned.program(block, page, data, spare) catch failure {
-      if failure is WentBad(_) | Refusal(:bad_block(_)) { @save_if_held(block) }
+      @save_if_found_bad(block, () => fail failure)
       fail failure
     }
   }
@@ -59,6 +59,7 @@ pub fn ChipRecord.program(edit self, block: Size, page: Size, data: [u8], spare:
 // Erases the destination, and gives it the source's first pages. Neither may be a table block.
 pub fn ChipRecord.carry_over(edit self, source: Size, destination: Size, pages: Size)
     fails Refusal | WentBad | ChipFault | StoreFault uses Chip, Memory {
+  // It writes only to the destination, or to a table block to save, and never to the source.
   claim before Chip.erase(target) {
     target.block != source and (old self).may_write(target.block, destination)
   }
@@ -67,6 +68,7 @@ pub fn ChipRecord.carry_over(edit self, source: Size, destination: Size, pages: 
     target.block != source and (old self).may_write(target.block, destination)
   }
 
+  // A table block is refused, and no other block is refused as one.
   claim if is_reserved(@chip(), source) or is_reserved(@chip(), destination) {
     fails and wrote_nothing()
   }
@@ -75,14 +77,14 @@ pub fn ChipRecord.carry_over(edit self, source: Size, destination: Size, pages: 
     (named == source or named == destination) and is_reserved(@chip(), named)
   }
 
-  claim if fails WentBad(_) { @cause(destination) is not none }
-
-  // So what's proved of the pages for a ScanRecord holds here too.
+  // If it succeeds, what's proved of the pages for a ScanRecord holds here too.
   claim if succeeds {
     ScanRecord.carry_over(_, source, destination, pages) returned _
       and (ScanRecord.save never called or @cause(source) == :factory_mark)
   }
 
+  // A destination that goes bad is listed, and so is a source that shows a mark.
+  claim if fails WentBad(_) { @cause(destination) is not none }
   claim if @scanned.was_shown_a_mark(source) and not another_chip_answered(@chip()) {
     @cause(source) is not none
   }
@@ -92,15 +94,12 @@ pub fn ChipRecord.carry_over(edit self, source: Size, destination: Size, pages: 
   prove not is_reserved(@chip(), source) and not is_reserved(@chip(), destination)
   with Store = @store() {
     @scanned.carry_over(source, destination, pages) catch failure {
-      prove @scanned.keeps_all_of((old self).scanned)
-      if failure is WentBad(_) | Refusal(:bad_block(_)) { @save_if_held(destination) }
-      prove @scanned.keeps_all_of((old self).scanned)
+      @save_if_found_bad(destination, () => fail failure)
       if failure is not Refusal(_) { @save_mark_of(source, pages) }
       fail failure
     }
   }
 
-  prove @scanned.keeps_all_of((old self).scanned)
   @save_mark_of(source, pages)
 }
 
@@ -128,6 +127,18 @@ fn ChipRecord.check_not_reserved(self, block: Size) {
 
   @scanned.check_block(block)
   fail Refusal.reserved(block)
+}
+
+// A failure that says the block is in the table has to be true of the chip's table too. It's passed
+// as a function, since a parameter can't have several types.
+fn ChipRecord.save_if_found_bad(
+  edit self,
+  block: Size,
+  failed: fn() fails Refusal | WentBad | ChipFault | StoreFault,
+) {
+  failed() catch failure {
+    if failure is WentBad(_) | Refusal(:bad_block(_)) { @save_if_held(block) }
+  }
 }
 
 // One copy will do here, so that a chip that's down to one still refuses its bad blocks as bad.

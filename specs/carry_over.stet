@@ -2,6 +2,50 @@
 
 part of factory_marks
 
+// The erase and each earlier program worked, and this is a later page of the source.
+spec fn is_next_page_to_carry(
+  geometry: Geometry,
+  source: Size,
+  page: Size,
+  data: [u8],
+  spare: [u8],
+) -> Bool {
+  last Chip.erase returned :done
+    and Chip.program never failed
+    and programmed_only_pages_before(page)
+    and suits_page(geometry, page, data, spare)
+    and is_page_that_was_read(geometry, source, page, data, spare)
+}
+
+spec fn programmed_only_pages_before(page: Int) -> Bool {
+  every Chip.program(_, earlier, _, _) returned outcome { earlier < page and outcome == :done }
+}
+
+// Those pages are done, and no read has gone wrong.
+spec fn has_carried_the_pages_before(chip: ChipInfo, source: Size, page: Int) -> Bool {
+  every done in 0..page { was_carried(chip.geometry, source, done) }
+    and programmed_only_pages_before(page)
+    and read_only_spares_of(source)
+    and not a_page_was_unreadable(chip.geometry)
+    and not another_chip_answered(chip)
+}
+
+// The destination is still good, and all that was put in the store is the source's entry.
+spec fn ScanRecord.has_listed_at_most_the_source(
+  self,
+  source: Size,
+  destination: Size,
+  earlier: ScanRecord,
+) -> Bool {
+  @keeps_all_of(earlier)
+    and @differs_only_at_either(source, destination, earlier)
+    and @cause(destination) is none
+    and @is_unsaved(destination)
+    and Store.put never failed
+    and every Store.put(_, saved, _) returned _ { saved == source }
+    and (@cause(source) is not none or Store.put never called)
+}
+
 // These are the bytes that the source's page has just given, apart from the marker, and they
 // aren't all ones.
 spec fn is_page_that_was_read(
@@ -59,6 +103,23 @@ spec fn ScanRecord.was_shown_a_mark(self, source: Size) -> Bool {
       and spare.size == geometry.spare_size
       and spare[geometry.marker_offset] != 0xff
   }
+}
+
+spec fn ScanRecord.bears_out_went_bad(self, bad: WentBad, destination: Size) -> Bool {
+  a_write_failed()
+    and bad.block == destination
+    and @cause(destination) == :retired(bad.reason)
+    and @is_saved(destination)
+}
+
+// The chip has failed a write, or the record had the entry already.
+spec fn ScanRecord.may_save_destination(
+  self,
+  serial: Str,
+  destination: Size,
+  cause: Cause,
+) -> Bool {
+  @may_save(serial, destination) and (a_write_failed() or cause == @cause(destination))
 }
 
 // It's a mark that this call has read and no other chip may have given, or one that the record had.
