@@ -20,7 +20,9 @@ pub fn ScanRecord.carry_over(edit self, source: Size, destination: Size, pages: 
     target.block == destination
       and is_valid
       and (old self).may_write(destination)
+      and (old self).is_unsaved(destination)
       and wrote_nothing()
+      and Chip.read_spare never called
   }
 
   claim before Chip.program(target, page, data, spare) {
@@ -83,6 +85,7 @@ pub fn ScanRecord.carry_over(edit self, source: Size, destination: Size, pages: 
   if pages > 0 and @cause(source) == :factory_mark { @sync(source) }
 
   for page in 0..pages {
+    // The claims about the pages, the table and the source's mark hold for the pages so far.
     invariant has_carried_the_pages_before(@chip(), source, page)
     invariant @has_listed_at_most_the_source(source, destination, old self)
     invariant @judged_by_marker(source, old self) and @kept_mark_of(source, old self)

@@ -1,13 +1,14 @@
 // Reads one area of a page, for a scan, a carry-over or a copy of the table. Each reader asks
 // whether the same chip still answers, even after a blank area, which is how another chip or an
-// empty socket may read. Each checks the size too. These are the differences, which are all meant:
+// empty socket may read. Each checks the size too. They differ only in these ways:
 //
 //                     A scan's marker      A carry-over's page   A page of a copy
 //   The read fails    Names the block      Fails the call        Counts as unread
 //   The wrong size    Fails the call       Fails the call        Counts as unread
 //   Checked first     The size             The chip              The chip
 //
-// Each also has its own words for a fault, which firmware may log or match.
+// A carry-over can't do without a page, but a copy has a twin. The order only decides which fault
+// is given when both apply. Each reader also has its own words for a fault, which firmware may log.
 
 part of factory_marks
 

@@ -6,7 +6,7 @@ part of factory_marks
 // A chip with no table is refused, unless `set_up` allows its table blocks to be written over.
 pub fn start(set_up: Bool = false) -> ChipRecord
     fails Refusal | UnlistedBlock | ChipFault | StoreFault uses Chip, Memory {
-  // It writes only to save the table, and only once it knows that there's no table to lose.
+  // It writes only to save the table, and never while a newer one may be out of sight.
   claim before Chip.erase(target) { start_may_write(target.block, set_up) }
   claim before Chip.program(target, _, _, spare) {
     start_may_write(target.block, set_up) and spare.is_empty()
