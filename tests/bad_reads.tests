@@ -3,13 +3,12 @@
 import factory_marks {
   Chip, ChipRecord, FakeChip, Geometry, Memory, Progress, Ram, StoreFault, start,
 }
-import ./glitches { Glitch, Glitchy, glitch_in_data }
-import ./helpers { factory_bad }
-import ./on_chip_helpers { geometry, new_chip, retired, table_after_restart }
+import ./support/drivers { Glitch, Glitchy, glitch_in_data, writes }
+import ./support/entries { factory_bad, retired, worn_6 }
+import ./support/on_chip { geometry, new_chip, table_after_restart }
+import ./support/seven_blocks { Block, Reserved, Writes, seven_blocks }
 
 with Chip = new_chip(), Memory = Ram.new()
-
-const worn_6 = retired(6, :worn_out)
 
 fn each_glitch() -> Glitch { each(:fault, :flip(9), :too_short, :too_long) }
 
@@ -82,12 +81,6 @@ test "a copy is found though every other read of it goes wrong"
   expect (with Chip = edit driver { table_after_restart() }) == factory_bad([3])
   expect Chip.erased == [12, 13, 13]
 }
-
-// Blocks 0 to 2 are the firmware's, and a copy takes from one page to all four.
-const seven_blocks = Geometry { ..geometry, blocks: 7, data_size: 16 }
-type Block = Int where 0 <= it < 7
-type Reserved = Int where 3 <= it < 7
-type Writes = Int where 0 <= it < 10
 
 type Call = retire(Block) | erase(Block) | start(Bool) | restart
 

@@ -1,12 +1,13 @@
 // Carrying a block's pages over to another block.
 
 import factory_marks {
-  BadBlock, Chip, ChipFault, ChipInfo, FakeChip, Geometry, GoodBlock, Memory, Progress, Store,
-  StoreFault, WentBad, scan, small_geometry, start,
+  Chip, ChipFault, ChipInfo, FakeChip, Geometry, GoodBlock, Memory, Progress, Store, StoreFault,
+  WentBad, scan, small_geometry, start,
 }
-import ./either_record { Record, either_record }
-import ./helpers { factory_bad }
-import ./on_chip_helpers { holders, retired }
+import ./support/drivers { writes }
+import ./support/either_record { Record, either_record }
+import ./support/entries { factory_bad, retired, worn_6 }
+import ./support/on_chip { holders }
 
 with factory_marks
 with Chip = FakeChip.new("a")
@@ -34,8 +35,6 @@ fn fill(edit record: Record, block: Size, pages: Size) {
     record.program(block, page, "page {page} of {block}", [255, 1, 2])
   }
 }
-
-fn writes() -> Size { Chip.erase.calls.size + Chip.program.calls.size }
 
 // Notes the pages that are programmed, apart from those of a save in the last four blocks.
 type Spy { pages: List<Size> = [] }
@@ -92,7 +91,7 @@ test "a refused carry-over writes nothing" {
   second.retire(6, :worn_out)
 
   before = writes()
-  expect record.carry_over(4, 6, 1) fails :bad_block(retired(6, :worn_out))
+  expect record.carry_over(4, 6, 1) fails :bad_block(worn_6)
   expect record.carry_over(4, 4, 1) fails :same_block(4)
   expect record.carry_over(16, 5, 1) fails :no_such_block(16)
   expect record.carry_over(16, 5, 0) fails :no_such_block(16)
@@ -324,6 +323,6 @@ test "a refusal saves a destination that was only held, but never into the sourc
   before = writes()
   expect record.carry_over(12, 6, 1) fails :reserved(12)
   expect writes() == before
-  expect record.carry_over(4, 6, 1) fails :bad_block(retired(6, :worn_out))
-  expect holders(Chip.snapshot(), [retired(6, :worn_out)]) == [12, 13]
+  expect record.carry_over(4, 6, 1) fails :bad_block(worn_6)
+  expect holders(Chip.snapshot(), [worn_6]) == [12, 13]
 }

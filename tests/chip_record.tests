@@ -1,16 +1,11 @@
 // The calls of a record whose table is on the chip.
 
-import factory_marks {
-  BadBlock, Chip, ChipFault, FakeChip, Geometry, Memory, Ram, StoreFault, WentBad, start,
-}
-import ./helpers { factory_bad }
-import ./on_chip_helpers { geometry, holders, new_chip, retired, table_after_restart, used_table }
+import factory_marks { Chip, FakeChip, Geometry, Memory, Ram, StoreFault, WentBad, start }
+import ./support/drivers { writes }
+import ./support/entries { factory_bad, factory_marked, retired, worn_6 }
+import ./support/on_chip { geometry, holders, new_chip, table_after_restart, used_table }
 
 with Chip = new_chip(), Memory = Ram.new()
-
-const worn_6 = retired(6, :worn_out)
-
-fn writes() -> Size { Chip.erase.calls.size + Chip.program.calls.size }
 
 test "marks and a retired block outlast a restart with no store" with Chip = new_chip([3, 15]) {
   var record = start(set_up: true)
@@ -25,7 +20,7 @@ test "marks and a retired block outlast a restart with no store" with Chip = new
     Memory.restart()
     record = start(set_up)
     expect record.bad_blocks() == used_table
-    expect record.erase(3) fails :bad_block(BadBlock { block: 3, cause: :factory_mark })
+    expect record.erase(3) fails :bad_block(factory_marked(3))
     expect record.program(6, 0, "x") fails :bad_block(worn_6)
   }
 
@@ -118,7 +113,7 @@ test "a chip that's down to one copy still refuses a bad block as bad" with Chip
   Memory.restart()
 
   var record = start()
-  expect record.erase(3) fails :bad_block(BadBlock { block: 3, cause: :factory_mark })
+  expect record.erase(3) fails :bad_block(factory_marked(3))
   expect record.retire(3, :worn_out) fails StoreFault { .. }
 }
 
@@ -142,7 +137,7 @@ test "two records see each other's entries" {
   first.retire(6, :worn_out)
   second.retire(7, :read_failed)
   expect second.erase(6) fails :bad_block(worn_6)
-  expect first.erase(7) fails :bad_block(BadBlock { block: 7, cause: :retired(:read_failed) })
+  expect first.erase(7) fails :bad_block(retired(7, :read_failed))
   expect table_after_restart() == [worn_6, retired(7, :read_failed)]
 }
 

@@ -1,7 +1,5 @@
-import factory_marks {
-  BadBlock, Chip, ChipFault, FakeChip, Geometry, WentBad, scan, small_geometry,
-}
-import ./helpers { factory_bad }
+import factory_marks { Chip, ChipFault, FakeChip, Geometry, WentBad, scan, small_geometry }
+import ./support/entries { factory_bad, factory_marked, retired }
 
 with factory_marks
 with Chip = FakeChip.new("a", [3])
@@ -18,7 +16,7 @@ test "a good block is erased, and no other" {
 test "a factory-bad block isn't erased, even once it reads clean" {
   var record = scan()
   Chip.set_marker(3, each(0, 0xff))
-  expect record.erase(3) fails :bad_block(BadBlock { block: 3, cause: :factory_mark })
+  expect record.erase(3) fails :bad_block(factory_marked(3))
   expect Chip.erased == []
 }
 
@@ -56,7 +54,7 @@ test "the last block is erased, and the one after it is refused" {
 test "a block whose erase fails joins the table, and isn't tried again" {
   var record = scan()
   Chip.failing_erases.add(9)
-  entry = BadBlock { block: 9, cause: :retired(:erase_failed) }
+  entry = retired(9, :erase_failed)
   expect record.erase(9) fails WentBad { block: 9, reason: :erase_failed }
   expect record.bad_blocks() == factory_bad([3]) + [entry]
   expect record.erase(9) fails :bad_block(entry)

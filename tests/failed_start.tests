@@ -1,16 +1,13 @@
 // A start that can't read a block, and what's held in memory until the next one.
 
-import factory_marks { BadBlock, Chip, ChipFault, FakeChip, Memory, Ram, start }
-import ./glitches { shaky_markers }
-import ./helpers { factory_bad }
-import ./on_chip_helpers {
-  failed_start, geometry, holders, new_chip, retired, start_up, table_after_restart, used_chip,
-  used_table,
+import factory_marks { Chip, ChipFault, FakeChip, Memory, Ram, start }
+import ./support/drivers { shaky_markers, writes }
+import ./support/entries { factory_bad, factory_marked, retired }
+import ./support/on_chip {
+  failed_start, geometry, holders, new_chip, start_up, table_after_restart, used_chip, used_table,
 }
 
 with Chip = new_chip([3]), Memory = Ram.new()
-
-fn writes() -> Size { Chip.erase.calls.size + Chip.program.calls.size }
 
 test "a mark and a listing are held until a set-up saves them" {
   Chip.unreadable.add(5)
@@ -86,7 +83,7 @@ test "an earlier record doesn't write to a block that a failed start holds" {
   failed_start().list_in_memory()
   for block in [4, 12] { Chip.set_marker(block, 0xff) }
 
-  expect record.erase(4) fails :bad_block(BadBlock { block: 4, cause: :factory_mark })
+  expect record.erase(4) fails :bad_block(factory_marked(4))
   expect Chip.erased == [12, 13, 14, 15]
   expect holders(Chip.snapshot(), factory_bad([3, 4, 12]) + [retired(13, :read_failed)]) == [14, 15]
 }

@@ -4,15 +4,13 @@ import factory_marks {
   Chip, ChipFault, ChipInfo, FakeChip, Geometry, GoodBlock, Memory, Progress, Ram, StoreFault,
   start,
 }
-import ./helpers { factory_bad }
-import ./on_chip_helpers {
-  failed_start, geometry, holders, new_chip, retired, table_after_restart, used_chip, used_table,
-  zero_data,
+import ./support/drivers { writes }
+import ./support/entries { factory_bad, retired }
+import ./support/on_chip {
+  failed_start, geometry, holders, new_chip, table_after_restart, used_chip, used_table, zero_data,
 }
 
 with Chip = used_chip(), Memory = Ram.new()
-
-fn writes() -> Size { Chip.erase.calls.size + Chip.program.calls.size }
 
 const with_7 = used_table[..2] + [retired(7, :worn_out)] + used_table[2..]
 

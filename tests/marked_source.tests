@@ -1,17 +1,17 @@
 // A carry-over reads a mark on its source.
 
 import factory_marks {
-  BadBlock, Chip, ChipFault, ChipInfo, GoodBlock, Memory, Progress, Store, StoreFault, WentBad,
-  scan, start,
+  Chip, ChipFault, ChipInfo, GoodBlock, Memory, Progress, Store, StoreFault, WentBad, scan, start,
 }
-import ./either_record { Record, either_record }
-import ./helpers { factory_bad }
-import ./on_chip_helpers { new_chip, retired }
+import ./support/drivers { writes }
+import ./support/either_record { Record, either_record }
+import ./support/entries { factory_bad, factory_marked, retired }
+import ./support/on_chip { new_chip }
 
 with factory_marks
 with Chip = new_chip()
 
-const marked_4 = BadBlock { block: 4, cause: :factory_mark }
+const marked_4 = factory_marked(4)
 
 // A record of either kind, whose block 4 has data in its first page.
 fn record_with_data() -> Record {

@@ -3,10 +3,10 @@
 import factory_marks {
   BadBlock, Chip, FakeChip, Geometry, UnlistedBlock, scan, scan_in_order, start,
 }
-import ./either_record { either_record }
-import ./glitches { Glitchy }
-import ./helpers { factory_bad }
-import ./on_chip_helpers { geometry, new_chip, retired }
+import ./support/drivers { Glitchy }
+import ./support/either_record { either_record }
+import ./support/entries { factory_bad, retired }
+import ./support/on_chip { geometry, new_chip }
 
 with factory_marks
 

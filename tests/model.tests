@@ -4,7 +4,8 @@ import factory_marks {
   BadBlock, Cause, Chip, ChipFault, FakeChip, Geometry, Reason, Refusal, ScanRecord, Store,
   StoreFault, WentBad, scan, small_geometry,
 }
-import ./helpers { failed_scan }
+import ./support/drivers { writes }
+import ./support/scans { failed_scan }
 
 with factory_marks
 
@@ -162,7 +163,7 @@ test "whatever the store does, a record doesn't write to a block that it was ask
 ) with Chip = FakeChip.new("a", [], four_blocks) {
   var record = scan(), retired = Set<Size>()
   for mishap in mishaps {
-    writes = Chip.erase.calls.size + Chip.program.calls.size
+    before = writes()
     match mishap {
       :erase(block) => record.erase(block) catch _ {}
       :program(block) => record.program(block, 0, "x") catch _ {}
@@ -179,7 +180,7 @@ test "whatever the store does, a record doesn't write to a block that it was ask
     }
 
     if mishap is :erase(block) | :program(block) | :carry_over(_, block) and retired.has(block) {
-      expect Chip.erase.calls.size + Chip.program.calls.size == writes
+      expect writes() == before
     }
   }
 }

@@ -2,19 +2,16 @@
 // should do, only what must never come of them.
 
 import factory_marks {
-  BadBlock, Cause, Chip, ChipFault, ChipInfo, ChipRecord, FakeChip, Geometry, GoodBlock, Memory,
-  Progress, Ram, Reason, StoreFault, UnlistedBlock, WentBad, start,
+  BadBlock, Cause, Chip, ChipFault, ChipInfo, ChipRecord, FakeChip, GoodBlock, Memory, Progress,
+  Ram, Reason, StoreFault, UnlistedBlock, WentBad, start,
 }
-import ./on_chip_helpers { geometry, table_after_restart }
+import ./support/drivers { writes }
+import ./support/on_chip { table_after_restart }
+import ./support/seven_blocks { Block, Own, Reserved, Writes, seven_blocks }
 
-// Blocks 0 to 2 are the firmware's, and a copy takes from one page to all four.
-const seven_blocks = Geometry { ..geometry, blocks: 7, data_size: 16 }
 const reserved: List<Size> = [3, 4, 5, 6]
-type Block = Int where 0 <= it < 7
-type Own = Int where 0 <= it < 3
-type Reserved = Int where 3 <= it < 7
+
 type Holder = boot_loader | file_system
-type Writes = Int where 0 <= it < 10
 
 // A chip that stops the test at any write which breaks the rules.
 type Watched {

@@ -1,7 +1,5 @@
-import factory_marks {
-  BadBlock, Chip, ChipFault, FakeChip, Geometry, WentBad, scan, small_geometry,
-}
-import ./helpers { factory_bad }
+import factory_marks { Chip, ChipFault, FakeChip, Geometry, WentBad, scan, small_geometry }
+import ./support/entries { factory_bad, factory_marked, retired }
 
 with factory_marks
 with Chip = FakeChip.new("a", [3], Geometry { ..small_geometry, marker_offset: 2 })
@@ -28,7 +26,7 @@ test "programming a page again only clears more bits" {
 test "a factory-bad block isn't programmed, even once it reads clean" {
   var record = scan()
   Chip.set_marker(3, each(0, 0xff))
-  expect record.program(3, 1, "x") fails :bad_block(BadBlock { block: 3, cause: :factory_mark })
+  expect record.program(3, 1, "x") fails :bad_block(factory_marked(3))
   expect Chip.program never called
 }
 
@@ -63,7 +61,7 @@ test "a block whose program fails joins the table, and its pages can still be re
   var record = scan()
   record.program(9, 0, "kept")
   Chip.failing_programs.add(9)
-  entry = BadBlock { block: 9, cause: :retired(:program_failed) }
+  entry = retired(9, :program_failed)
   expect record.program(9, 1, "x") fails WentBad { block: 9, reason: :program_failed }
   expect record.bad_blocks() == factory_bad([3]) + [entry]
   expect record.erase(9) fails :bad_block(entry)

@@ -2,8 +2,7 @@
 // in the other.
 
 import factory_marks { Chip, ChipFault, FakeChip, Refusal, ScanRecord, WentBad, scan }
-import ./helpers { factory_bad }
-import ./on_chip_helpers { retired }
+import ./support/entries { factory_bad, retired }
 
 with factory_marks
 

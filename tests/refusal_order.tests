@@ -1,13 +1,13 @@
 // Which refusal a call gets when several apply.
 
 import factory_marks { Chip, start }
-import ./either_record { either_record }
-import ./on_chip_helpers { new_chip, retired }
+import ./support/drivers { writes }
+import ./support/either_record { either_record }
+import ./support/entries { worn_6 }
+import ./support/on_chip { new_chip }
 
 with factory_marks
 with Chip = new_chip()
-
-fn writes() -> Size { Chip.erase.calls.size + Chip.program.calls.size }
 
 test "a carry-over is refused for the same block, then for its pages, then for its destination" {
   var record = either_record()
@@ -33,7 +33,7 @@ test "a program is refused for its block, then for its page, then for its data" 
   record.retire(6, :worn_out)
   before = writes()
   too_long = List.filled(65, u8(0))
-  expect record.program(6, 4, too_long) fails :bad_block(retired(6, :worn_out))
+  expect record.program(6, 4, too_long) fails :bad_block(worn_6)
   expect record.program(4, 4, too_long) fails :no_such_page(4)
   expect writes() == before
 }

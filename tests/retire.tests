@@ -1,5 +1,5 @@
-import factory_marks { BadBlock, Chip, FakeChip, Reason, Store, StoreFault, scan }
-import ./helpers { factory_bad }
+import factory_marks { Chip, FakeChip, Reason, Store, StoreFault, scan }
+import ./support/entries { factory_bad, retired, worn_6 }
 
 with factory_marks
 with Chip = FakeChip.new("a", [3])
@@ -7,7 +7,7 @@ with Chip = FakeChip.new("a", [3])
 test "a retired block joins the factory's in the table, and isn't written again" (reason: Reason) {
   var record = scan()
   record.retire(1, reason)
-  entry = BadBlock { block: 1, cause: :retired(reason) }
+  entry = retired(1, reason)
   expect record.bad_blocks() == [entry] + factory_bad([3])
   expect record.erase(1) fails :bad_block(entry)
   expect record.program(1, 0, "x") fails :bad_block(entry)
@@ -18,8 +18,7 @@ test "retiring a listed block leaves it in the table, with its first cause" {
   var record = scan()
   record.retire(5, :read_failed)
   record.retire(each(3, 5), :worn_out)
-  expect record.bad_blocks()
-    == factory_bad([3]) + [BadBlock { block: 5, cause: :retired(:read_failed) }]
+  expect record.bad_blocks() == factory_bad([3]) + [retired(5, :read_failed)]
 }
 
 test "only a block of the record's own chip is retired" {
@@ -29,8 +28,6 @@ test "only a block of the record's own chip is retired" {
   expect record.bad_blocks() == factory_bad([3])
 }
 
-const worn_entry = BadBlock { block: 6, cause: :retired(:worn_out) }
-
 test "a retire counts even if the store can't be read, and the next call saves it" {
   var record = scan()
   Store.is_readable = false
@@ -39,12 +36,12 @@ test "a retire counts even if the store can't be read, and the next call saves i
 
   Store.is_readable = true
   match each(0..3) {
-    0 => expect record.erase(6) fails :bad_block(worn_entry)
-    1 => expect record.program(6, 0, "x") fails :bad_block(worn_entry)
+    0 => expect record.erase(6) fails :bad_block(worn_6)
+    1 => expect record.program(6, 0, "x") fails :bad_block(worn_6)
     else => record.retire(6, :read_failed)
   }
 
-  expect scan().bad_blocks() == factory_bad([3]) + [worn_entry]
+  expect scan().bad_blocks() == factory_bad([3]) + [worn_6]
   expect Chip.erase never called and Chip.program never called
 }
 
@@ -53,9 +50,9 @@ test "a record lists a block at once, though the store turns out to have another
   first.retire(6, :read_failed)
   Store.is_readable = false
   expect second.retire(6, :worn_out) fails StoreFault { .. }
-  expect second.bad_blocks() == factory_bad([3]) + [worn_entry]
+  expect second.bad_blocks() == factory_bad([3]) + [worn_6]
 
   Store.is_readable = true
-  expect second.erase(6) fails :bad_block(worn_entry)
+  expect second.erase(6) fails :bad_block(worn_6)
   expect scan().cause(6) == :retired(:read_failed)
 }

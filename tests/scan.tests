@@ -1,7 +1,7 @@
 import factory_marks {
   Chip, ChipFault, FakeChip, Geometry, UnlistedBlock, scan, scan_in_order, small_geometry,
 }
-import ./helpers { factory_bad }
+import ./support/entries { factory_bad }
 
 with factory_marks
 

@@ -1,13 +1,12 @@
 // Setting a chip up to keep its own table, and starting it again.
 
 import factory_marks { Chip, ChipFault, FakeChip, Geometry, Memory, Ram, StoreFault, start }
-import ./helpers { factory_bad }
-import ./on_chip_helpers { geometry, holders, new_chip, retired, table_after_restart }
+import ./support/drivers { writes }
+import ./support/entries { factory_bad, retired }
+import ./support/on_chip { geometry, holders, new_chip, table_after_restart }
 
 // There's no store.
 with Chip = new_chip([3, 15]), Memory = Ram.new()
-
-fn writes() -> Size { Chip.erase.calls.size + Chip.program.calls.size }
 
 test "a new chip is refused as having no table" {
   expect start() fails :no_table

@@ -1,11 +1,9 @@
 // The start-up loop that README.md shows. If you change it in one place, change it in the other.
 
-import factory_marks {
-  BadBlock, Chip, ChipFault, FakeChip, ScanRecord, Store, StoreFault, UnlistedBlock,
-}
+import factory_marks { Chip, ChipFault, FakeChip, ScanRecord, Store, StoreFault, UnlistedBlock }
 import tasks
-import ./glitches { shaky_markers }
-import ./helpers { factory_bad }
+import ./support/drivers { shaky_markers }
+import ./support/entries { factory_bad, retired }
 
 with factory_marks
 
@@ -35,10 +33,7 @@ fn keep_listing(unlisted: UnlistedBlock) {
 test "start-up gets past dead blocks" with Chip = FakeChip.new("a", [3]) {
   Chip.unreadable = Set.of([5, 12])
   expect start_up().bad_blocks()
-    == factory_bad([3]) + [
-      BadBlock { block: 5, cause: :retired(:read_failed) },
-      BadBlock { block: 12, cause: :retired(:read_failed) },
-    ]
+    == factory_bad([3]) + [retired(5, :read_failed), retired(12, :read_failed)]
 }
 
 test "start-up loses no block to one failed read, or to one failed scan" {

@@ -2,20 +2,20 @@ import factory_marks {
   BadBlock, Chip, ChipFault, FakeChip, Geometry, Store, StoreFault, UnlistedBlock, scan,
   small_geometry,
 }
-import ./helpers { factory_bad }
+import ./support/entries { factory_bad, factory_marked, retired }
 
 with factory_marks
 with Chip = FakeChip.new("a", [3])
 
-const factory_entry = BadBlock { block: 3, cause: :factory_mark }
-const worn_entry = BadBlock { block: 5, cause: :retired(:worn_out) }
+const marked_3 = factory_marked(3)
+const worn_5 = retired(5, :worn_out)
 
 test "scanning again after a mark has faded doesn't make its block erasable" {
   _ = scan()
   Chip.set_marker(3, 0xff)
   var record = scan()
-  expect record.bad_blocks() == [factory_entry]
-  expect record.erase(3) fails :bad_block(factory_entry)
+  expect record.bad_blocks() == [marked_3]
+  expect record.erase(3) fails :bad_block(marked_3)
   expect Chip.erased == []
 }
 
@@ -23,7 +23,7 @@ test "a retired block keeps its cause after a restart, whatever its marker reads
   var record = scan()
   record.retire(5, :worn_out)
   Chip.set_marker(5, each(0, 0xff))
-  expect scan().bad_blocks() == [factory_entry, worn_entry]
+  expect scan().bad_blocks() == [marked_3, worn_5]
 }
 
 test "a block that was retired as unreadable doesn't stop the next start" {
@@ -31,14 +31,13 @@ test "a block that was retired as unreadable doesn't stop the next start" {
   Chip.unreadable.add(5)
   expect Chip.read_data(5, 0) fails ChipFault { .. }
   record.retire(5, :read_failed)
-  expect scan().bad_blocks()
-    == [factory_entry, BadBlock { block: 5, cause: :retired(:read_failed) }]
+  expect scan().bad_blocks() == [marked_3, retired(5, :read_failed)]
 }
 
 test "one store keeps several chips apart" {
   _ = scan()
   with Chip = FakeChip.new("b", [7]) { expect scan().bad_blocks() == factory_bad([7]) }
-  expect scan().bad_blocks() == [factory_entry]
+  expect scan().bad_blocks() == [marked_3]
 }
 
 test "an older record doesn't write to what a newer one found bad" {
@@ -46,8 +45,8 @@ test "an older record doesn't write to what a newer one found bad" {
   Chip.set_marker(8, 0)
   var newer = scan()
   newer.retire(5, :worn_out)
-  expect older.erase(8) fails :bad_block(BadBlock { block: 8, cause: :factory_mark })
-  expect older.program(5, 0, "x") fails :bad_block(worn_entry)
+  expect older.erase(8) fails :bad_block(factory_marked(8))
+  expect older.program(5, 0, "x") fails :bad_block(worn_5)
   expect older.bad_blocks() == newer.bad_blocks()
 }
 
@@ -66,7 +65,7 @@ test "a scan that's cut short keeps the marks that it saw" {
   expect scan() fails UnlistedBlock { block: 9, .. }
   Chip.unreadable.clear()
   Chip.set_marker(3, 0xff)
-  expect scan().bad_blocks() == [factory_entry]
+  expect scan().bad_blocks() == [marked_3]
 }
 
 test "nothing is written while the store can't be read" {
@@ -79,11 +78,11 @@ test "nothing is written while the store can't be read" {
 
 test "a block that couldn't be saved is refused, and is saved by the next call that names it" {
   var record = scan()
-  entry = BadBlock { block: 5, cause: :retired(:erase_failed) }
+  entry = retired(5, :erase_failed)
   Chip.failing_erases.add(5)
   Store.is_writable = false
   expect record.erase(5) fails StoreFault { .. }
-  expect record.bad_blocks() == [factory_entry, entry]
+  expect record.bad_blocks() == [marked_3, entry]
 
   Store.is_writable = true
   if each(true, false) {
@@ -92,7 +91,7 @@ test "a block that couldn't be saved is refused, and is saved by the next call t
     record.retire(5, :worn_out)
   }
 
-  expect scan().bad_blocks() == [factory_entry, entry]
+  expect scan().bad_blocks() == [marked_3, entry]
   expect Chip.erased == [5]
 }
 
@@ -100,7 +99,7 @@ test "a record still refuses a block that the store has lost" {
   var record = scan()
   Chip.set_marker(3, 0xff)
   Store.causes.clear()
-  expect record.erase(3) fails :bad_block(factory_entry)
+  expect record.erase(3) fails :bad_block(marked_3)
 }
 
 test "only what went bad is put, and only once" {
@@ -116,7 +115,7 @@ test "only what went bad is put, and only once" {
   }
 
   expect Store.put.calls.map(call => BadBlock { block: call.args.block, cause: call.args.cause })
-    == [factory_entry, worn_entry, BadBlock { block: 7, cause: :retired(:erase_failed) }]
+    == [marked_3, worn_5, retired(7, :erase_failed)]
 }
 
 // Generated lives seldom reach one particular block or size of chip, so this tries each in turn.

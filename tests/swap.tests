@@ -4,7 +4,8 @@ import factory_marks {
   Chip, ChipFault, ChipInfo, FakeChip, Geometry, ScanRecord, Store, scan, scan_in_order,
   small_geometry,
 }
-import ./helpers { factory_bad, scan_16 }
+import ./support/entries { factory_bad }
+import ./support/scans { scan_16 }
 
 with factory_marks
 

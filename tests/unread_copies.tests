@@ -1,15 +1,11 @@
 // A start sees a whole copy, but can't read other table blocks, which may have a newer one.
 
 import factory_marks { BadBlock, Chip, Memory, Ram, StoreFault, UnlistedBlock, start }
-import ./glitches { Glitch, Glitchy }
-import ./helpers { factory_bad }
-import ./on_chip_helpers { failed_start, new_chip, retired, start_up, table_after_restart }
+import ./support/drivers { Glitch, Glitchy, writes }
+import ./support/entries { factory_bad, retired, worn_6 }
+import ./support/on_chip { failed_start, new_chip, start_up, table_after_restart }
 
 with Chip = new_chip(), Memory = Ram.new()
-
-const worn_6 = retired(6, :worn_out)
-
-fn writes() -> Size { Chip.erase.calls.size + Chip.program.calls.size }
 
 test "an old copy isn't trusted while the two current ones can't be read" {
   marked: List<Size> = if each(true, false) { [15] } else { [] }

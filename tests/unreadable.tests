@@ -1,9 +1,10 @@
 // A scan meets a block that isn't listed, and can't read it.
 
 import factory_marks {
-  BadBlock, Chip, ChipFault, FakeChip, Geometry, Store, StoreFault, scan, small_geometry,
+  Chip, ChipFault, FakeChip, Geometry, Store, StoreFault, scan, small_geometry,
 }
-import ./helpers { failed_scan, scan_16 }
+import ./support/entries { factory_marked, retired }
+import ./support/scans { failed_scan, scan_16 }
 
 with factory_marks
 with Chip = FakeChip.new("a")
@@ -29,8 +30,6 @@ test "a read fault that passes costs no block" {
   expect record.erase(5) succeeds
 }
 
-fn unreadable_entry(block: Size) -> BadBlock { BadBlock { block, cause: :retired(:read_failed) } }
-
 test "a scan in either order gets past the blocks that are listed as unreadable"
     with Chip = FakeChip.new("a", [3, 9]) {
   Chip.unreadable = Set.of([5, 12])
@@ -47,14 +46,10 @@ test "a scan in either order gets past the blocks that are listed as unreadable"
   second.list()
 
   var record = scan_16(is_backward)
-  expect record.bad_blocks() == [
-    BadBlock { block: 3, cause: :factory_mark },
-    unreadable_entry(5),
-    BadBlock { block: 9, cause: :factory_mark },
-    unreadable_entry(12),
-  ]
+  expect record.bad_blocks()
+    == [factory_marked(3), retired(5, :read_failed), factory_marked(9), retired(12, :read_failed)]
   record.erase(4)
-  expect record.erase(5) fails :bad_block(unreadable_entry(5))
+  expect record.erase(5) fails :bad_block(retired(5, :read_failed))
   expect Chip.erased == [4] and Chip.program never called
 }
 
@@ -73,7 +68,7 @@ test "a block is listed only while its own chip is connected, and only once" {
   unlisted.list()
   unlisted.list()
   expect Store.put.calls.size == 1
-  expect scan().bad_blocks() == [unreadable_entry(5)]
+  expect scan().bad_blocks() == [retired(5, :read_failed)]
 }
 
 test "listing a block can be repeated if the chip or the store fails" {
@@ -89,7 +84,7 @@ test "listing a block can be repeated if the chip or the store fails" {
   Store.is_readable = true
   Store.is_writable = true
   unlisted.list()
-  expect scan().bad_blocks() == [unreadable_entry(5)]
+  expect scan().bad_blocks() == [retired(5, :read_failed)]
 }
 
 test "a block that was saved since the scan failed keeps that cause" {
@@ -98,12 +93,12 @@ test "a block that was saved since the scan failed keeps that cause" {
   unlisted = failed_scan()
   record.retire(5, :worn_out)
   unlisted.list()
-  expect scan().bad_blocks() == [BadBlock { block: 5, cause: :retired(:worn_out) }]
+  expect scan().bad_blocks() == [retired(5, :worn_out)]
 }
 
 test "a record from before a block died refuses it once it's listed" {
   var record = scan()
   Chip.unreadable.add(5)
   failed_scan().list()
-  expect record.erase(5) fails :bad_block(unreadable_entry(5))
+  expect record.erase(5) fails :bad_block(retired(5, :read_failed))
 }

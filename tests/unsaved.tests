@@ -1,7 +1,8 @@
 // A scan reads a mark, and the store can't save it.
 
-import factory_marks { BadBlock, Chip, ChipFault, FakeChip, Store, StoreFault, scan }
-import ./helpers { factory_bad, failed_scan }
+import factory_marks { Chip, ChipFault, FakeChip, Store, StoreFault, scan }
+import ./support/entries { factory_bad, factory_marked }
+import ./support/scans { failed_scan }
 
 with factory_marks
 with Chip = FakeChip.new("a", [3])
@@ -23,7 +24,7 @@ test "a mark that the store failed to save can be listed after it has faded" {
 
   var record = scan()
   expect record.bad_blocks() == factory_bad([3])
-  expect record.erase(3) fails :bad_block(BadBlock { block: 3, cause: :factory_mark })
+  expect record.erase(3) fails :bad_block(factory_marked(3))
   expect Chip.erased == []
 }
 

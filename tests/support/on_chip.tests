@@ -1,17 +1,13 @@
 // For the tests of a chip that keeps its own table.
 
 import factory_marks {
-  BadBlock, Chip, ChipRecord, FakeChip, Geometry, Reason, Ram, Memory, UnlistedBlock,
-  small_geometry, start,
+  BadBlock, Chip, ChipRecord, FakeChip, Geometry, Memory, Ram, UnlistedBlock, small_geometry, start,
 }
+import ./entries { factory_marked, retired }
 
 pub const geometry = Geometry { ..small_geometry, data_size: 64 }
 
 pub fn new_chip(marked: [Size] = []) -> FakeChip { FakeChip.new("a", marked, geometry) }
-
-pub fn retired(block: Size, reason: Reason) -> BadBlock {
-  BadBlock { block, cause: :retired(reason) }
-}
 
 // The table that a start with nothing in memory gives. It may write to the chip.
 pub fn table_after_restart() -> List<BadBlock> {
@@ -40,11 +36,11 @@ pub fn holders(chip: FakeChip, entries: [BadBlock]) -> List<Size> {
   })
 }
 
-// The table at the end of the ticket's first case.
+// The table of a chip that has been in use, with a mark on a table block and on one other.
 pub const used_table: List<BadBlock> = [
-  BadBlock { block: 3, cause: :factory_mark },
-  BadBlock { block: 6, cause: :retired(:worn_out) },
-  BadBlock { block: 15, cause: :factory_mark },
+  factory_marked(3),
+  retired(6, :worn_out),
+  factory_marked(15),
 ]
 
 // A chip that has that table in blocks 12 and 13, and whose marks have faded.

@@ -1,9 +1,6 @@
-import factory_marks { BadBlock, ScanRecord, UnlistedBlock }
+// For the tests of a scan in either order.
 
-// The table of a chip that has just these factory marks.
-pub fn factory_bad(blocks: [Size]) -> List<BadBlock> {
-  blocks.map(block => BadBlock { block, cause: :factory_mark })
-}
+import factory_marks { ScanRecord, UnlistedBlock }
 
 // Scans the chip, or if `is_backward`, scans a chip of 16 blocks from the last one down.
 pub fn scan_16(is_backward: Bool) -> ScanRecord {
