@@ -1,13 +1,15 @@
 // Carrying a block's pages over to another block.
 
 import factory_marks {
-  Chip, ChipFault, ChipInfo, FakeChip, Geometry, GoodBlock, Memory, Progress, Store, StoreFault,
-  WentBad, scan, small_geometry, start,
+  Chip, ChipFault, FakeChip, Geometry, Memory, Progress, Store, StoreFault, WentBad, scan,
+  small_geometry, start,
 }
-import ./support/drivers { writes }
 import ./support/either_record { Record, either_record }
 import ./support/entries { factory_bad, retired, worn_6 }
+import ./support/glitchy { Glitch, Glitchy }
 import ./support/on_chip { holders }
+import ./support/socket { Socket }
+import ./support/writes { Spy, writes }
 
 with factory_marks
 with Chip = FakeChip.new("a")
@@ -36,23 +38,16 @@ fn fill(edit record: Record, block: Size, pages: Size) {
   }
 }
 
-// Notes the pages that are programmed, apart from those of a save in the last four blocks.
-type Spy { pages: List<Size> = [] }
-
-Spy is Chip {
-  forward identify, read_data, read_spare, erase
-
-  fn program(edit self, target: GoodBlock, page: Size, data: [u8], spare: [u8]) -> Chip.program {
-    if target.block < 12 { @pages.push(page) }
-    Chip.program(target, page, data, spare)
-  }
-}
-
-// Makes a carry-over, and returns the pages that it programmed, in order.
+// Makes a carry-over, and returns the pages that it programmed, in order. That leaves out those of
+// a save, in the last four blocks.
 fn carry(edit record: Record, source: Size, destination: Size, pages: Size) -> List<Size> {
   var spy = Spy {}
   with Chip = edit spy { record.carry_over(source, destination, pages) }
-  spy.pages
+  spy.seen.filter_map(write => if write is :program(block, page) and block < 12 {
+    page
+  } else {
+    none
+  })
 }
 
 test "the pages before a failed program are carried over, with their spare areas" {
@@ -118,42 +113,21 @@ test "a destination that fails is retired, and another can be tried" {
 }
 
 type Area = data | spare
-type Flaw = unreadable | too_short | too_long
-
-// A driver that can't read one area of page 1 of block 4 properly.
-type Flawed { area: Area, flaw: Flaw }
-
-fn Flawed.spoil(self, area: Area, block: Size, page: Size, bytes: [u8]) -> List<u8> {
-  if area != @area or block != 4 or page != 1 { return copy bytes }
-
-  match @flaw {
-    :unreadable => fail ChipFault { reason: "too many bit errors" }
-    :too_short => copy bytes[1..]
-    :too_long => padded(bytes, bytes.size + 1)
-  }
-}
-
-Flawed is Chip {
-  forward identify, erase, program
-
-  fn read_data(self, block: Size, page: Size) -> List<u8> fails ChipFault {
-    @spoil(:data, block, page, Chip.read_data(block, page))
-  }
-
-  fn read_spare(self, block: Size, page: Size) -> List<u8> fails ChipFault {
-    @spoil(:spare, block, page, Chip.read_spare(block, page))
-  }
-}
 
 test "a page that can't be read, or has the wrong size, stops the call and retires nothing" {
   var record = either_record()
   fill(edit record, 4, 3)
-  with Chip = Flawed { area: each(Area.all), flaw: each(Flaw.all) } {
-    expect record.carry_over(4, 5, 3) fails ChipFault { .. }
-    expect pages_of(5) == [page_of("page 0 of 4", [255, 1, 2]), blank, blank, blank]
-    expect record.bad_blocks() == [] and record.table_after_restart() == []
-    expect record.carry_over(4, 5, 1) succeeds
-  }
+
+  // The block's first read is of page 0, and those after it go wrong.
+  reads =
+    List<Glitch?>.filled(1, none) + List<Glitch?>.filled(4, each(:fault, :too_short, :too_long))
+  var driver = Glitchy {}
+  if each(Area.all) is :data { driver.data_reads[4] = reads } else { driver.spare_reads[4] = reads }
+
+  with Chip = copy driver { expect record.carry_over(4, 5, 3) fails ChipFault { .. } }
+  expect pages_of(5) == [page_of("page 0 of 4", [255, 1, 2]), blank, blank, blank]
+  expect record.bad_blocks() == [] and record.table_after_restart() == []
+  with Chip = take driver { expect record.carry_over(4, 5, 1) succeeds }
 }
 
 test "after a power cut at any write, the source is whole and the call can be repeated" {
@@ -171,42 +145,18 @@ test "after a power cut at any write, the source is whole and the call can be re
   expect pages_of(5) == source
 }
 
-// Gives the first commands to the chip, and the rest to a blank one that takes its place.
-type Socket { commands_left: Int }
-
-fn Socket.is_swapped(edit self) -> Bool {
-  @commands_left -= 1
-  @commands_left < 0
-}
-
-Socket is Chip {
-  // A swap between `identify` and a write is one that the package can't see.
-  forward erase, program
-
-  fn identify(edit self) -> ChipInfo fails ChipFault {
-    if @is_swapped() { FakeChip.new("b").info } else { Chip.identify() }
-  }
-
-  fn read_data(edit self, block: Size, page: Size) -> List<u8> fails ChipFault {
-    if @is_swapped() { blank.data } else { Chip.read_data(block, page) }
-  }
-
-  fn read_spare(edit self, block: Size, page: Size) -> List<u8> fails ChipFault {
-    if @is_swapped() { blank.spare } else { Chip.read_spare(block, page) }
-  }
-}
-
 test "another chip's blank pages don't pass for the source's" {
   var record = either_record()
   fill(edit record, 4, 2)
 
-  // The chip is identified twice before the erase, and each page takes five more commands.
-  commands = each(2..12)
-  with Chip = Socket { commands_left: commands } {
+  // The chip is identified twice before the erase, and each page takes five more questions.
+  questions = each(2..12)
+  with Chip = Socket { other: FakeChip.new("b"), swap: :after_questions(questions) } {
     expect record.carry_over(4, 5, 2) fails ChipFault { .. }
+    expect Chip.other == FakeChip.new("b")
   }
 
-  expect pages_of(5) == [if commands < 7 { blank } else { pages_of(4)[0] }, blank, blank, blank]
+  expect pages_of(5) == [if questions < 7 { blank } else { pages_of(4)[0] }, blank, blank, blank]
   expect record.table_after_restart() == []
 }
 

@@ -1,11 +1,12 @@
 // A start that can't read a block, and what's held in memory until the next one.
 
 import factory_marks { Chip, ChipFault, FakeChip, Memory, Ram, start }
-import ./support/drivers { shaky_markers, writes }
 import ./support/entries { factory_bad, factory_marked, retired }
+import ./support/glitchy { shaky_markers }
 import ./support/on_chip {
   failed_start, geometry, holders, new_chip, start_up, table_after_restart, used_chip, used_table,
 }
+import ./support/writes { writes }
 
 with Chip = new_chip([3]), Memory = Ram.new()
 

@@ -1,14 +1,14 @@
 // Power cuts in a save, and copies that are damaged or can't be read.
 
 import factory_marks {
-  Chip, ChipFault, ChipInfo, FakeChip, Geometry, GoodBlock, Memory, Progress, Ram, StoreFault,
-  start,
+  Chip, ChipFault, ChipInfo, FakeChip, Geometry, Memory, Progress, Ram, StoreFault, start,
 }
-import ./support/drivers { writes }
 import ./support/entries { factory_bad, retired }
 import ./support/on_chip {
   failed_start, geometry, holders, new_chip, table_after_restart, used_chip, used_table, zero_data,
 }
+import ./support/socket { Socket }
+import ./support/writes { writes }
 
 with Chip = used_chip(), Memory = Ram.new()
 
@@ -177,34 +177,10 @@ test "a save stops as soon as another chip answers" {
   expect writes() == before + made
 }
 
-// Gives commands to the chip until it has had this many writes, and the rest to chip "b".
-type Socket { writes_left: Int, other: FakeChip = FakeChip.new("b", [], narrow) }
-
-Socket is Chip {
-  forward read_data, read_spare
-
-  fn identify(self) -> ChipInfo fails ChipFault {
-    if @writes_left > 0 { Chip.identify() } else { @other.info }
-  }
-
-  fn erase(edit self, target: GoodBlock) -> Chip.erase fails ChipFault {
-    @writes_left -= 1
-    if @writes_left >= 0 { return Chip.erase(target) }
-    with Chip = edit @other { Chip.erase(target) }
-  }
-
-  fn program(edit self, target: GoodBlock, page: Size, data: [u8], spare: [u8]) -> Chip.program
-      fails ChipFault {
-    @writes_left -= 1
-    if @writes_left >= 0 { return Chip.program(target, page, data, spare) }
-    with Chip = edit @other { Chip.program(target, page, data, spare) }
-  }
-}
-
 test "a chip that's put in between the pages of a copy isn't written"
     with Chip = FakeChip.new("a", [], narrow) {
   var record = start(set_up: true)
-  with Chip = Socket { writes_left: each(1..=8) } {
+  with Chip = Socket { other: FakeChip.new("b", [], narrow), swap: :after_writes(each(1..=8)) } {
     expect record.retire(6, :worn_out) fails StoreFault { reason: "another chip answered" }
     expect Chip.other == FakeChip.new("b", [], narrow)
   }

@@ -2,9 +2,10 @@
 // what each call should do, only that no bad block is written and no good one is lost.
 
 import factory_marks {
-  Cause, Chip, FakeChip, FakeStore, Geometry, GoodBlock, Reason, ScanRecord, Store, StoreFault,
-  UnlistedBlock, WentBad, scan, scan_in_order, small_geometry,
+  Cause, Chip, FakeChip, FakeStore, Geometry, Reason, ScanRecord, Store, StoreFault, UnlistedBlock,
+  WentBad, scan, scan_in_order, small_geometry,
 }
+import ./support/writes { Spy }
 
 type Health = sound | unreadable | loses_puts | keeps_puts_but_fails
 
@@ -48,7 +49,7 @@ type Step =
   | store_is(Health)
 
 // A chip, and what has happened to its blocks so far.
-type Socket {
+type TrackedChip {
   chip: FakeChip,
   marked: Set<Size> = Set(),          // The marker isn't all ones now.
   suspect: Set<Size> = Set(),         // There has been some reason to list the block.
@@ -57,19 +58,19 @@ type Socket {
   unlisted: UnlistedBlock? = none,    // The last block that a failed scan named.
 }
 
-fn Socket.new(serial: Text, part: Part, spots: [Size]) -> Socket {
+fn TrackedChip.new(serial: Text, part: Part, spots: [Size]) -> TrackedChip {
   geometry = Geometry { ..small_geometry, blocks: part.blocks, marker_offset: part.marker_offset }
-  var socket = Socket { chip: FakeChip.new("chip-{serial}", [], geometry) }
+  var tracked = TrackedChip { chip: FakeChip.new("chip-{serial}", [], geometry) }
   for at, slot in part.markers {
-    if slot is some(marker) { socket.set_marker(spots[at], marker) }
+    if slot is some(marker) { tracked.set_marker(spots[at], marker) }
   }
 
-  socket
+  tracked
 }
 
-fn Socket.has(self, block: Size) -> Bool { block < @chip.info.geometry.blocks }
+fn TrackedChip.has(self, block: Size) -> Bool { block < @chip.info.geometry.blocks }
 
-fn Socket.set_marker(edit self, block: Size, marker: u8) {
+fn TrackedChip.set_marker(edit self, block: Size, marker: u8) {
   if not @has(block) { return }
   @chip.set_marker(block, marker)
   _ = @marked.swap_remove(block)
@@ -79,7 +80,7 @@ fn Socket.set_marker(edit self, block: Size, marker: u8) {
   }
 }
 
-fn Socket.scan(edit self, is_backward: Bool, is_store_sound: Bool) -> ScanRecord? {
+fn TrackedChip.scan(edit self, is_backward: Bool, is_store_sound: Bool) -> ScanRecord? {
   order: List<Size> =
     List.filled_by(@chip.info.geometry.blocks, at => @chip.info.geometry.blocks - 1 - at)
   record = with Chip = edit @chip {
@@ -112,7 +113,7 @@ fn Socket.scan(edit self, is_backward: Bool, is_store_sound: Bool) -> ScanRecord
   record
 }
 
-fn Socket.list(edit self, unlisted: UnlistedBlock, is_store_sound: Bool) {
+fn TrackedChip.list(edit self, unlisted: UnlistedBlock, is_store_sound: Bool) {
   is_allowed = unlisted.chip == @chip.info
   if is_allowed { @suspect.add(unlisted.block) }
   with Chip = edit @chip { unlisted.list() } catch _ {
@@ -124,7 +125,7 @@ fn Socket.list(edit self, unlisted: UnlistedBlock, is_store_sound: Bool) {
   @reported.add(unlisted.block)
 }
 
-fn Socket.write(
+fn TrackedChip.write(
   edit self,
   edit record: ScanRecord,
   block: Size,
@@ -139,15 +140,16 @@ fn Socket.write(
     }
   }
 
+  written = spy.seen.map(write => write.block())
   if not is_allowed {
-    expect spy.written == []
+    expect written == []
   } else if is_store_sound and not @suspect.has(block) {
-    expect spy.written == [block]
+    expect written == [block]
   } else {
-    expect spy.written == [] or spy.written == [block]
+    expect written == [] or written == [block]
   }
 
-  if spy.written != [] {
+  if written != [] {
     if @chip.failing_erases.has(block) {
       @suspect.add(block)
     } else if is_erase {
@@ -159,7 +161,7 @@ fn Socket.write(
   if went_bad { @reported.add(block) }
 }
 
-fn Socket.retire(
+fn TrackedChip.retire(
   edit self,
   edit record: ScanRecord,
   block: Size,
@@ -177,23 +179,6 @@ fn Socket.retire(
   @reported.add(block)
 }
 
-// Lists the block of each erase and program that reaches the chip.
-type Spy { written: List<Size> = [] }
-
-Spy is Chip {
-  forward identify, read_data, read_spare
-
-  fn erase(edit self, target: GoodBlock) -> Chip.erase {
-    @written.push(target.block)
-    Chip.erase(target)
-  }
-
-  fn program(edit self, target: GoodBlock, page: Size, data: [u8], spare: [u8]) -> Chip.program {
-    @written.push(target.block)
-    Chip.program(target, page, data, spare)
-  }
-}
-
 test "no bad block is written, and no good one is lost" (
   parts: [Part; 2],
   places: [Blocks; 3],
@@ -201,40 +186,43 @@ test "no bad block is written, and no good one is lost" (
 ) with Store = FakeStore {}, Store = FlakyStore {} {
   // Each spot is on the larger chip, and may be past the end of the other.
   spots: List<Size> = places.map(place => place % max(parts[0].blocks, parts[1].blocks))
-  var sockets: List<Socket> = [Socket.new("a", parts[0], spots), Socket.new("b", parts[1], spots)]
+  var chips: List<TrackedChip> = [
+    TrackedChip.new("a", parts[0], spots),
+    TrackedChip.new("b", parts[1], spots),
+  ]
   var records = List<ScanRecord>(), connected = 0
   for _ in Holder.all {
-    records.push(sockets[0].scan(false, true) else panic("the store is sound"))
+    records.push(chips[0].scan(false, true) else panic("the store is sound"))
   }
 
   for step in steps {
-    named = sockets.filter_map(socket => socket.unlisted)
-    edit socket = sockets[connected]
+    named = chips.filter_map(tracked => tracked.unlisted)
+    edit tracked = chips[connected]
     is_sound = Store.health == :sound
     match step {
       :scan(holder) | :scan_backward(holder) => {
-        if socket.scan(step is :scan_backward(_), is_sound) is some(record) {
+        if tracked.scan(step is :scan_backward(_), is_sound) is some(record) {
           records[Int(holder)] = record
         }
       }
-      :list => for unlisted in named { socket.list(unlisted, is_sound) }
+      :list => for unlisted in named { tracked.list(unlisted, is_sound) }
       :erase(holder, spot) | :program(holder, spot) => {
-        socket.write(edit records[Int(holder)], spots[spot], step is :erase(_, _), is_sound)
+        tracked.write(edit records[Int(holder)], spots[spot], step is :erase(_, _), is_sound)
       }
       :retire(holder, spot, reason) => {
-        socket.retire(edit records[Int(holder)], spots[spot], reason, is_sound)
+        tracked.retire(edit records[Int(holder)], spots[spot], reason, is_sound)
       }
       :swap_chips => connected = 1 - connected
-      :set_marker(spot, marker) => socket.set_marker(spots[spot], marker)
-      :fade(spot) => socket.set_marker(spots[spot], 0xff)
+      :set_marker(spot, marker) => tracked.set_marker(spots[spot], marker)
+      :fade(spot) => tracked.set_marker(spots[spot], 0xff)
       :wear_out(spot) => {
-        socket.chip.failing_erases.add(spots[spot])
-        socket.chip.failing_programs.add(spots[spot])
+        tracked.chip.failing_erases.add(spots[spot])
+        tracked.chip.failing_programs.add(spots[spot])
       }
-      :toggle_readable(spot) => if socket.chip.unreadable.has(spots[spot]) {
-        socket.chip.unreadable.clear()
+      :toggle_readable(spot) => if tracked.chip.unreadable.has(spots[spot]) {
+        tracked.chip.unreadable.clear()
       } else {
-        socket.chip.unreadable.add(spots[spot])
+        tracked.chip.unreadable.add(spots[spot])
       }
       :store_is(health) => Store.health = health
     }
@@ -242,8 +230,8 @@ test "no bad block is written, and no good one is lost" (
 
   // Once the faults are over, the next start finds each chip's table as it should be.
   Store.health = :sound
-  for edit socket in sockets {
-    socket.chip.unreadable.clear()
-    expect socket.scan(false, true) is not none
+  for edit tracked in chips {
+    tracked.chip.unreadable.clear()
+    expect tracked.scan(false, true) is not none
   }
 }

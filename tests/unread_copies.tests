@@ -1,9 +1,10 @@
 // A start sees a whole copy, but can't read other table blocks, which may have a newer one.
 
 import factory_marks { BadBlock, Chip, Memory, Ram, StoreFault, UnlistedBlock, start }
-import ./support/drivers { Glitch, Glitchy, writes }
 import ./support/entries { factory_bad, retired, worn_6 }
+import ./support/glitchy { Glitch, Glitchy }
 import ./support/on_chip { failed_start, new_chip, start_up, table_after_restart }
+import ./support/writes { writes }
 
 with Chip = new_chip(), Memory = Ram.new()
 

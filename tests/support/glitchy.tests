@@ -58,6 +58,3 @@ pub fn shaky_markers() -> Glitchy {
   driver.spare_reads[9] = [:fault]
   driver
 }
-
-// How many erases and programs the test's chip has been given so far.
-pub fn writes() -> Size { Chip.erase.calls.size + Chip.program.calls.size }
