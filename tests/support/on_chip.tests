@@ -76,3 +76,9 @@ pub fn start_up(is_new_chip: Bool) -> ChipRecord {
     }
   }
 }
+
+// With 8 bytes to a page, a copy of one entry takes an erase and three programs.
+pub const narrow = Geometry { ..geometry, data_size: 8 }
+
+// The used table once block 7 has been retired too.
+pub const with_7 = used_table[..2] + [retired(7, :worn_out)] + used_table[2..]

@@ -3,11 +3,11 @@
 import factory_marks {
   Chip, ChipRecord, FakeChip, Geometry, Memory, Progress, Ram, StoreFault, start,
 }
-import ./support/entries { factory_bad, retired, worn_6 }
-import ./support/glitchy { Glitch, Glitchy, glitch_in_data }
-import ./support/on_chip { geometry, new_chip, table_after_restart }
-import ./support/seven_blocks { Block, Reserved, Writes, seven_blocks }
-import ./support/writes { writes }
+import ../support/entries { factory_bad, retired, worn_6 }
+import ../support/glitchy { Glitch, Glitchy, glitch_in_data }
+import ../support/on_chip { geometry, new_chip, table_after_restart }
+import ../support/seven_blocks { Block, Reserved, Writes, seven_blocks }
+import ../support/writes { writes }
 
 with Chip = new_chip(), Memory = Ram.new()
 

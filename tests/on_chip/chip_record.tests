@@ -1,9 +1,9 @@
 // The calls of a record whose table is on the chip.
 
 import factory_marks { Chip, FakeChip, Geometry, Memory, Ram, StoreFault, WentBad, start }
-import ./support/entries { factory_bad, factory_marked, retired, worn_6 }
-import ./support/on_chip { geometry, holders, new_chip, table_after_restart, used_table }
-import ./support/writes { writes }
+import ../support/entries { factory_bad, factory_marked, retired, worn_6 }
+import ../support/on_chip { geometry, holders, new_chip, table_after_restart, used_table }
+import ../support/writes { writes }
 
 with Chip = new_chip(), Memory = Ram.new()
 

@@ -1,7 +1,9 @@
+// A scan lists exactly the marked blocks, in any order.
+
 import factory_marks {
   Chip, ChipFault, FakeChip, Geometry, UnlistedBlock, scan, scan_in_order, small_geometry,
 }
-import ./support/entries { factory_bad }
+import ../support/entries { factory_bad }
 
 with factory_marks
 

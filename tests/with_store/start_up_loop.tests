@@ -2,8 +2,8 @@
 
 import factory_marks { Chip, ChipFault, FakeChip, ScanRecord, Store, StoreFault, UnlistedBlock }
 import tasks
-import ./support/entries { factory_bad, retired }
-import ./support/glitchy { shaky_markers }
+import ../support/entries { factory_bad, retired }
+import ../support/glitchy { shaky_markers }
 
 with factory_marks
 

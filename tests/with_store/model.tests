@@ -4,8 +4,8 @@ import factory_marks {
   BadBlock, Cause, Chip, ChipFault, FakeChip, Geometry, Reason, Refusal, ScanRecord, Store,
   StoreFault, WentBad, scan, small_geometry,
 }
-import ./support/scans { failed_scan }
-import ./support/writes { writes }
+import ../support/scans { failed_scan }
+import ../support/writes { writes }
 
 with factory_marks
 

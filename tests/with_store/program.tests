@@ -1,5 +1,7 @@
+// Only a good block is programmed, and never over its marker.
+
 import factory_marks { Chip, ChipFault, FakeChip, Geometry, WentBad, scan, small_geometry }
-import ./support/entries { factory_bad, factory_marked, retired }
+import ../support/entries { factory_bad, factory_marked, retired }
 
 with factory_marks
 with Chip = FakeChip.new("a", [3], Geometry { ..small_geometry, marker_offset: 2 })

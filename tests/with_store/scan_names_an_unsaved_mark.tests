@@ -1,8 +1,8 @@
 // A scan reads a mark, and the store can't save it.
 
 import factory_marks { Chip, ChipFault, FakeChip, Store, StoreFault, scan }
-import ./support/entries { factory_bad, factory_marked }
-import ./support/scans { failed_scan }
+import ../support/entries { factory_bad, factory_marked }
+import ../support/scans { failed_scan }
 
 with factory_marks
 with Chip = FakeChip.new("a", [3])

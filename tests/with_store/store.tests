@@ -1,8 +1,10 @@
+// The store keeps a chip's table from one scan to the next, and its faults lose no entry.
+
 import factory_marks {
   BadBlock, Chip, ChipFault, FakeChip, Geometry, Store, StoreFault, UnlistedBlock, scan,
   small_geometry,
 }
-import ./support/entries { factory_bad, factory_marked, retired }
+import ../support/entries { factory_bad, factory_marked, retired }
 
 with factory_marks
 with Chip = FakeChip.new("a", [3])

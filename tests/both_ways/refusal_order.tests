@@ -1,10 +1,10 @@
 // Which refusal a call gets when several apply.
 
 import factory_marks { Chip, start }
-import ./support/either_record { either_record }
-import ./support/entries { worn_6 }
-import ./support/on_chip { new_chip }
-import ./support/writes { writes }
+import ../support/either_record { either_record }
+import ../support/entries { worn_6 }
+import ../support/on_chip { new_chip }
+import ../support/writes { writes }
 
 with factory_marks
 with Chip = new_chip()

@@ -3,10 +3,10 @@
 import factory_marks {
   Chip, ChipFault, ChipInfo, GoodBlock, Memory, Progress, Store, StoreFault, WentBad, scan, start,
 }
-import ./support/either_record { Record, either_record }
-import ./support/entries { factory_bad, factory_marked, retired }
-import ./support/on_chip { new_chip }
-import ./support/writes { writes }
+import ../support/either_record { Record, either_record }
+import ../support/entries { factory_bad, factory_marked, retired }
+import ../support/on_chip { new_chip }
+import ../support/writes { writes }
 
 with factory_marks
 with Chip = new_chip()

@@ -1,5 +1,7 @@
+// A retired block joins the table for good, and keeps its first cause.
+
 import factory_marks { Chip, FakeChip, Reason, Store, StoreFault, scan }
-import ./support/entries { factory_bad, retired, worn_6 }
+import ../support/entries { factory_bad, retired, worn_6 }
 
 with factory_marks
 with Chip = FakeChip.new("a", [3])

@@ -5,9 +5,9 @@ import factory_marks {
   BadBlock, Cause, Chip, ChipFault, ChipInfo, ChipRecord, FakeChip, GoodBlock, Memory, Progress,
   Ram, Reason, StoreFault, UnlistedBlock, WentBad, start,
 }
-import ./support/on_chip { table_after_restart }
-import ./support/seven_blocks { Block, Own, Reserved, Writes, seven_blocks }
-import ./support/writes { writes }
+import ../support/on_chip { table_after_restart }
+import ../support/seven_blocks { Block, Own, Reserved, Writes, seven_blocks }
+import ../support/writes { writes }
 
 const reserved: List<Size> = [3, 4, 5, 6]
 

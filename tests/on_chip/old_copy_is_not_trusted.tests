@@ -1,10 +1,10 @@
 // A start sees a whole copy, but can't read other table blocks, which may have a newer one.
 
 import factory_marks { BadBlock, Chip, Memory, Ram, StoreFault, UnlistedBlock, start }
-import ./support/entries { factory_bad, retired, worn_6 }
-import ./support/glitchy { Glitch, Glitchy }
-import ./support/on_chip { failed_start, new_chip, start_up, table_after_restart }
-import ./support/writes { writes }
+import ../support/entries { factory_bad, retired, worn_6 }
+import ../support/glitchy { Glitch, Glitchy }
+import ../support/on_chip { failed_start, new_chip, start_up, table_after_restart }
+import ../support/writes { writes }
 
 with Chip = new_chip(), Memory = Ram.new()
 
@@ -27,6 +27,16 @@ test "an old copy isn't trusted while the two current ones can't be read" {
   Chip.unreadable.clear()
   expect start().bad_blocks() == [worn_6, retired(12, :worn_out)] + factory_bad(marked)
   expect writes() == before
+}
+
+test "a start that sees only an old copy leaves the two that it can't read" {
+  var record = start(set_up: true)
+  record.retire(12, :worn_out)
+  Chip.unreadable_data = Set.of([13, 14])
+  expect failed_start().block == 13
+
+  Chip.unreadable_data.clear()
+  expect table_after_restart() == [retired(12, :worn_out)]
 }
 
 test "firmware gets past two unreadable table blocks by listing one" {

@@ -3,8 +3,8 @@
 import factory_marks {
   Chip, ChipFault, FakeChip, Geometry, Store, StoreFault, scan, small_geometry,
 }
-import ./support/entries { factory_marked, retired }
-import ./support/scans { failed_scan, scan_16 }
+import ../support/entries { factory_marked, retired }
+import ../support/scans { failed_scan, scan_16 }
 
 with factory_marks
 with Chip = FakeChip.new("a")

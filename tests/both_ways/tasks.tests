@@ -5,9 +5,9 @@ import factory_marks {
   Reason, SharedRam, Store, StoreFault, UnlistedBlock, WentBad, scan, small_geometry, start,
 }
 import tasks
-import ./support/either_record { Record, either_record }
-import ./support/entries { factory_bad, retired }
-import ./support/on_chip { holders, new_chip }
+import ../support/either_record { Record, either_record }
+import ../support/entries { factory_bad, retired }
+import ../support/on_chip { holders, new_chip }
 
 shared type Board { chip: FakeChip, store: FakeStore = FakeStore {}, saved: List<Size> = [] }
 

@@ -3,10 +3,10 @@
 import factory_marks {
   BadBlock, Chip, FakeChip, Geometry, UnlistedBlock, scan, scan_in_order, start,
 }
-import ./support/either_record { either_record }
-import ./support/entries { factory_bad, retired }
-import ./support/glitchy { Glitchy }
-import ./support/on_chip { geometry, new_chip }
+import ../support/either_record { either_record }
+import ../support/entries { factory_bad, retired }
+import ../support/glitchy { Glitchy }
+import ../support/on_chip { geometry, new_chip }
 
 with factory_marks
 

@@ -4,12 +4,12 @@ import factory_marks {
   Chip, ChipFault, FakeChip, Geometry, Memory, Progress, Store, StoreFault, WentBad, scan,
   small_geometry, start,
 }
-import ./support/either_record { Record, either_record }
-import ./support/entries { factory_bad, retired, worn_6 }
-import ./support/glitchy { Glitch, Glitchy }
-import ./support/on_chip { holders }
-import ./support/socket { Socket }
-import ./support/writes { Spy, writes }
+import ../support/either_record { Record, either_record }
+import ../support/entries { factory_bad, retired, worn_6 }
+import ../support/glitchy { Glitch, Glitchy }
+import ../support/on_chip { holders }
+import ../support/socket { Socket }
+import ../support/writes { Spy, writes }
 
 with factory_marks
 with Chip = FakeChip.new("a")

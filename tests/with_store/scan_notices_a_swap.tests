@@ -3,9 +3,9 @@
 import factory_marks {
   Chip, ChipFault, FakeChip, Geometry, ScanRecord, Store, scan, scan_in_order, small_geometry,
 }
-import ./support/entries { factory_bad }
-import ./support/scans { scan_16 }
-import ./support/socket { Socket }
+import ../support/entries { factory_bad }
+import ../support/scans { scan_16 }
+import ../support/socket { Socket }
 
 with factory_marks
 with Chip = FakeChip.new("a")

@@ -5,7 +5,7 @@ import factory_marks {
   Cause, Chip, FakeChip, FakeStore, Geometry, Reason, ScanRecord, Store, StoreFault, UnlistedBlock,
   WentBad, scan, scan_in_order, small_geometry,
 }
-import ./support/writes { Spy }
+import ../support/writes { Spy }
 
 type Health = sound | unreadable | loses_puts | keeps_puts_but_fails
 

@@ -2,7 +2,7 @@
 // in the other.
 
 import factory_marks { Chip, ChipFault, FakeChip, Refusal, ScanRecord, WentBad, scan }
-import ./support/entries { factory_bad, retired }
+import ../support/entries { factory_bad, retired }
 
 with factory_marks
 

@@ -1,9 +1,9 @@
 // Setting a chip up to keep its own table, and starting it again.
 
 import factory_marks { Chip, ChipFault, FakeChip, Geometry, Memory, Ram, StoreFault, start }
-import ./support/entries { factory_bad, retired }
-import ./support/on_chip { geometry, holders, new_chip, table_after_restart }
-import ./support/writes { writes }
+import ../support/entries { factory_bad, retired }
+import ../support/on_chip { geometry, holders, new_chip, table_after_restart }
+import ../support/writes { writes }
 
 // There's no store.
 with Chip = new_chip([3, 15]), Memory = Ram.new()
